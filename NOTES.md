@@ -1,0 +1,28 @@
+# Notes
+
+## Open questions
+- **What does the firmware really do?** SPEC.md gives no format, so this service defines one. A kit
+  accepts the five codes after its last. Its display shows that last number, the total of the days
+  that it has ever accepted, and check digits. Real kits have to match, or src/keypad.stet has to
+  change.
+- **When can a swapped-out kit no longer accept a code?** It's offline, so the service can't switch
+  it off. Its days stay waiting until the office retires it, which is the office's word that the
+  hardware is back or destroyed. A stolen kit's days therefore wait for good.
+- **What if a retired kit's display is dead?** Nobody can know what it accepted. The office says how
+  many of its waiting days to replace.
+- **Should days that a fully paid kit skipped get a code?** They don't, since typing that code first
+  would skip the unlock. They're counted as covered by the unlock, so the books still balance.
+- **Can a payment be reversed?** Not here, since a code can't be taken back. Money beyond the price
+  is recorded and shown as overpaid, and refunding it is left to the office.
+
+## Rules that must always hold
+1. Every whole day that I pay for gets me a code, and a payment counts once, however often it's
+   reported.
+2. My days always add up to exactly what I paid for.
+3. Skipped days are replaced only when my kit can no longer accept the original code, so nobody
+   gets the same day twice.
+4. Whichever messages I lost, and in whatever order I typed the rest, the service believes my kit's
+   display and makes good every day that I skipped.
+5. Once I've paid in full, and no sooner, the kit in my house has a permanent unlock, even if it's
+   not the kit that I started with.
+6. A code that I was sent never changes, and nobody outside the office can make one up.

@@ -1,0 +1,3 @@
+# Solar Unlock Codes
+
+An HTTP service that turns payments into keypad codes for offline solar kits.

@@ -1,0 +1,26 @@
+// Each test breaks a rule in `State.rules` on purpose. The routes never do, so nothing else would
+// notice if a rule were weakened.
+
+fn secret(byte: Str) -> Secret { Secret.from_hex(byte.repeat(16)) else panic("it isn't hex") }
+
+fn sample_state() -> State {
+  var state = State {}
+  state.secrets.insert("SK-1", secret("01"))
+  state
+}
+
+// Returns the name of the rule that this edit of the sample breaks.
+fn broken_by(make_edit: fn(edit State)) -> Text? {
+  before = sample_state()
+  var after = copy before, tx = saved_state.fake_tx("olive", Moment.epoch())
+  make_edit(edit after)
+  saved_state.run_rules(before, after, edit tx)
+  tx.broken_rule.map(rule => "{rule.text()}")
+}
+
+test "a kit's secret never changes" {
+  rule = "a kit's secret never changes"
+  expect broken_by(state => state.secrets.put("SK-2", secret("02"))) is none
+  expect broken_by(state => state.secrets.put("SK-1", secret("02"))) == rule
+  expect broken_by(state => state.secrets.remove("SK-1")) == rule
+}

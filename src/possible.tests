@@ -1,0 +1,44 @@
+type FewDays = Int where 0 <= it <= 3
+type FewCodes = List<FewDays> where it.size <= 9
+
+// One way that things could have gone: which codes were accepted, and the state that this leaves.
+data Outcome { accepted: List<Bool>, at: Int, gained: Int }
+
+// Tries every subset of the codes, and keeps those that never jump more than five.
+fn all_outcomes(days: [Days]) -> List<Outcome> {
+  var outcomes: List<Outcome> = [Outcome { accepted: [], at: 0, gained: 0 }]
+  for index, added in days {
+    var longer = List<Outcome>()
+    for Outcome { accepted, at, gained } in outcomes {
+      longer.push(Outcome { accepted: accepted + [false], at, gained })
+      if index + 1 - at <= 5 {
+        longer.push(Outcome { accepted: accepted + [true], at: index + 1, gained: gained + added })
+      }
+    }
+
+    outcomes = longer
+  }
+
+  outcomes
+}
+
+test "with two codes waiting, a kit has accepted either, both or neither" {
+  states = States([7, 3])
+  expect states.count() == 4
+  expect states.gains_at(0) == [0] and states.gains_at(1) == [7] and states.gains_at(2) == [3, 10]
+}
+
+test "a kit can jump to the fifth code, but not to the sixth" {
+  states = States([1, 1, 1, 1, 1, 1])
+  expect states.has(5, 1) and not states.has(6, 1) and states.has(6, 2)
+}
+
+test "the states are those that trying every subset finds" (codes: FewCodes) {
+  days = codes.map(added => Days(added))
+  states = States(days)
+  expected = Set.of(all_outcomes(days).map(outcome => (outcome.at, outcome.gained)))
+  expect states.count() == expected.size
+  for (at, gained) in expected {
+    expect states.has(at, gained) and states.gains_at(at).has(gained)
+  }
+}

@@ -8,10 +8,12 @@ import server/config
 import server/http
 import server/saved_state
 import ./access
+import ./routes/accounts
 import ./routes/kits
 import ./state { database }
 
 fn add_routes(edit router: http.Router<Text>) {
+  accounts.add_routes(edit router)
   kits.add_routes(edit router)
   router.health("/healthz", () => true)
 }

@@ -49,10 +49,42 @@ test "a kit needs a well-formed serial and a long secret" {
 
 test "the office's routes refuse agents and strangers" {
   with_server(() => {
-    for path in ["/kits"] {
+    for path in ["/kits", "/accounts"] {
       expect agent().post(path, `{}`).status() == 403
       expect anonymous().post(path, `{}`).status() == 401
       expect signed_in("mallory").post(path, `{}`).status() == 401
     }
+  })
+}
+
+// Opens an account for thirty days at 50 shillings.
+fn open(id: Str, serial: Str) -> Reply {
+  body = json.object().put("id", id).put("kit", serial).put("daily_price", 50).put("days", 30)
+  office().post("/accounts", body.finish())
+}
+
+// Runs a scene in which account A1 has kit SK-1, and SK-2 is in stock.
+fn with_account(scene: fn()) {
+  with_server(() => {
+    for serial in ["SK-1", "SK-2"] { expect register(serial).status() == 201 }
+    expect open("A1", "SK-1").status() == 201
+    scene()
+  })
+}
+
+test "an account needs a new id, and a registered kit that nobody has had" {
+  with_account(() => {
+    expect refusal(open("A1", "SK-2")) == "409 id_taken"
+    expect refusal(open("A2", "SK-1")) == "409 kit_taken"
+    expect refusal(open("A2", "SK-9")) == "422 unknown_kit"
+    expect agent().get("/accounts/A2").status() == 404
+    expect open("A2", "SK-2").status() == 201
+    expect agent().get("/accounts/A2").int_at("shillings.owed") == 1500
+  })
+}
+
+test "strangers can't read anything" {
+  with_account(() => {
+    for path in ["/accounts/A1"] { expect anonymous().get(path).status() == 401 }
   })
 }

@@ -1,24 +1,58 @@
 // The stored data, and the rules that every change to it has to pass.
 import server/saved_state { Tx }
 import server/store
+import ./account { Account }
 import ./keypad { Secret }
+import ./kit { Kit }
 
 pub type State {
   pub secrets: store.Table<Text, Secret> = store.Table(),  // by the kit's serial
+  pub accounts: store.Table<Text, Account, store.InMemory, AccountIndexes> = store.Table(),
 }
 
 pub State is store.Tables
 
 pub const database = saved_state.Database<State>.new()
 
+pub data AccountIndexes { serial: store.Index<Text> }
+
+AccountIndexes is store.Indexes<Text, Account> {
+  fn add_keys(edit self, _id: Text, account: Account) {
+    for kit in account.kits { @serial.add_unique(kit.serial) }
+  }
+}
+
+// The account that has or had this kit, with its id.
+pub fn State.account_with(self, serial: Str) -> (Text, Account)? {
+  @accounts.find(it => it.serial, serial)
+}
+
+pub fn State.secret_of(self, kit: Kit) -> Secret {
+  @secrets.get(kit.serial) else panic("a kit is registered before it's installed")
+}
+
 pub State is saved_state.Stored {
   fn rules(before: State, after: State, edit tx: Tx) {
     // A new table won't compile until it's listed here.
-    State { secrets } = after
+    State { secrets, accounts } = after
 
     // A code's digits are worked out from the secret each time that they're shown.
     secrets_stay = secrets.all_old_rows(before.secrets, _ => false)
     kept_secrets = tx.keeps_rule("a kit's secret never changes", secrets_stay)
     proved require kept_secrets
+
+    codes_stay = accounts.all_changes(before.accounts, (_, old_account, new_account) => {
+      was = old_account else return true
+      new_account is some(now) and keeps_promises(was, now)
+    })
+
+    tx.guard_rule("an account keeps its plan, its kits and their codes", codes_stay)
+  }
+}
+
+fn keeps_promises(was: Account, now: Account) -> Bool {
+  now.plan == was.plan and now.kits.size >= was.kits.size and every at, kit in was.kits {
+    now.kits[at].serial == kit.serial
+      and now.kits[at].codes.first_items(kit.codes.size) == kit.codes
   }
 }

@@ -1,11 +1,17 @@
 // Each test breaks a rule in `State.rules` on purpose. The routes never do, so nothing else would
 // notice if a rule were weakened.
+import ./account { Plan }
+
+const plan = Plan { daily_price: 50, days: 30 }
 
 fn secret(byte: Str) -> Secret { Secret.from_hex(byte.repeat(16)) else panic("it isn't hex") }
 
 fn sample_state() -> State {
   var state = State {}
   state.secrets.insert("SK-1", secret("01"))
+  var account = Account(plan, "SK-1")
+  _ = account.pay(100)
+  state.accounts.insert("A1", account)
   state
 }
 
@@ -23,4 +29,20 @@ test "a kit's secret never changes" {
   expect broken_by(state => state.secrets.put("SK-2", secret("02"))) is none
   expect broken_by(state => state.secrets.put("SK-1", secret("02"))) == rule
   expect broken_by(state => state.secrets.remove("SK-1")) == rule
+}
+
+// Puts another account, which has paid as much, in the place of the sample's.
+fn rewrite(edit state: State, take account: Account, payments: [Int]) {
+  for amount in payments { _ = account.pay(amount) }
+  state.accounts.put("A1", account)
+}
+
+test "an account keeps its plan, its kits and their codes" {
+  rule = "an account keeps its plan, its kits and their codes"
+  longer = Plan { ..plan, days: 31 }
+  expect broken_by(state => rewrite(edit state, Account(plan, "SK-1"), [100])) is none
+  expect broken_by(state => rewrite(edit state, Account(plan, "SK-1"), [50, 50])) == rule
+  expect broken_by(state => rewrite(edit state, Account(plan, "SK-2"), [100])) == rule
+  expect broken_by(state => rewrite(edit state, Account(longer, "SK-1"), [100])) == rule
+  expect broken_by(state => state.accounts.remove("A1")) == rule
 }

@@ -1,0 +1,44 @@
+// The routes that open an account and show it.
+import error
+import json { Json }
+import server/http { Created, Reply, Request, Response, SignedIn, Staff }
+import server/verbs { Verbs }
+import /src/account { Account, Plan, PlanDays, Shillings }
+import /src/ids { AccountId, Serial }
+import /src/state { database, State }
+import ./views { AccountView }
+
+pub fn add_routes(edit router: http.Router<Text>) {
+  router.write("POST /accounts", open)
+  router.read("GET /accounts/:id", show)
+}
+
+data NewAccount is Json { id: AccountId, kit: Serial, daily_price: Shillings, days: PlanDays }
+
+fn open(caller: Staff<Text>, request: Request, new: NewAccount) -> Response {
+  database.write(request, caller, (state, _) => {
+    if state.accounts.has(new.id) {
+      fail error.conflict("That account already exists.", code: "id_taken")
+    }
+
+    check_in_stock(state, new.kit)
+    account = Account(Plan { daily_price: new.daily_price, days: new.days }, new.kit)
+    state.accounts.insert(new.id, account)
+    Created(AccountView(state, new.id, account)).respond()
+  })
+}
+
+// A kit is only ever installed once, since its old codes would work for its next household too.
+fn check_in_stock(state: State, serial: Str) {
+  if not state.secrets.has(serial) {
+    fail error.new(422, "That kit isn't registered.", code: "unknown_kit")
+  }
+
+  if state.account_with(serial) is not none {
+    fail error.conflict("That kit has already been installed.", code: "kit_taken")
+  }
+}
+
+fn show(_: SignedIn<Text>, request: Request, id: AccountId) -> AccountView {
+  database.read(request, state => AccountView(state, id, error.found(state.accounts.get(id))))
+}

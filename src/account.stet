@@ -13,6 +13,9 @@ pub fn Plan.price(self) -> Int { @daily_price * @days }
 
 pub fn Plan.days_for(self, paid: Size) -> Days { min(paid / @daily_price, @days) }
 
+// Names one of an account's codes. `kit` is an index into its kits.
+pub data CodeId { kit: Size, number: Size }
+
 pub type Account {
   pub readonly plan: Plan,
   pub readonly kits: List<Kit>,  // The last one is in the house.
@@ -41,15 +44,23 @@ pub fn Account.new(plan: Plan, serial: Str) -> Account { Account { plan, kits: [
 
 pub fn Account.installed(self) -> read Kit { @kits[@kits.size - 1] }
 
+pub fn Account.index_of(self, serial: Str) -> Size {
+  @kits.find_where(kit => kit.serial == serial) else panic("the kit is another account's")
+}
+
+fn Account.newest_code(self) -> CodeId {
+  CodeId { kit: @kits.size - 1, number: @installed().codes.size }
+}
+
 pub fn Account.is_paid_off(self) -> Bool { @paid >= @plan.price() }
 
-// Returns the number of the code that the payment buys. Shillings that don't make up a whole day
+// Returns the code that the payment buys. Shillings that don't make up a whole day
 // count toward the next.
-pub fn Account.pay(edit self, amount: Shillings) -> Int? {
+pub fn Account.pay(edit self, amount: Shillings) -> CodeId? {
   spec bought = (old @paid + amount) / old @plan.daily_price - old @paid / old @plan.daily_price
   claim @paid == old @paid + amount and @plan == old @plan
   claim if not @is_paid_off() and bought > 0 {
-    result == @installed().codes.size
+    result == @newest_code()
       and @installed().codes.last()?.grant is some(:days(days))
       and days == bought
   }
@@ -65,5 +76,5 @@ pub fn Account.pay(edit self, amount: Shillings) -> Int? {
     kit.issue(Code { grant: :days(days), reason: :payment })
   }
 
-  kit.codes.size
+  @newest_code()
 }

@@ -4,6 +4,7 @@
 pub type Id = Text where is_id(it), "must be 1 to 40 capital letters, digits or hyphens"
 pub type Serial = Id
 pub type AccountId = Id
+pub type Receipt = Id
 
 fn is_id(text: Str) -> Bool {
   1 <= text.size <= 40 and text.bytes.all(byte => byte is 'A'..='Z' | '0'..='9' | '-')

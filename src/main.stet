@@ -10,11 +10,13 @@ import server/saved_state
 import ./access
 import ./routes/accounts
 import ./routes/kits
+import ./routes/payments
 import ./state { database }
 
 fn add_routes(edit router: http.Router<Text>) {
   accounts.add_routes(edit router)
   kits.add_routes(edit router)
+  payments.add_routes(edit router)
   router.health("/healthz", () => true)
 }
 

@@ -1,7 +1,8 @@
 // These tests run the real server on a simulated network, disk and clock.
 import codec
 import json
-import server/scenarios { Reply, TestClient, anonymous, as_user, kill, start }
+import tasks
+import server/scenarios { Reply, TestClient, anonymous, as_user, kill, start, wait }
 
 with scenarios
 
@@ -49,7 +50,7 @@ test "a kit needs a well-formed serial and a long secret" {
 
 test "the office's routes refuse agents and strangers" {
   with_server(() => {
-    for path in ["/kits", "/accounts"] {
+    for path in ["/kits", "/accounts", "/payments"] {
       expect agent().post(path, `{}`).status() == 403
       expect anonymous().post(path, `{}`).status() == 401
       expect signed_in("mallory").post(path, `{}`).status() == 401
@@ -85,6 +86,79 @@ test "an account needs a new id, and a registered kit that nobody has had" {
 
 test "strangers can't read anything" {
   with_account(() => {
-    for path in ["/accounts/A1"] { expect anonymous().get(path).status() == 401 }
+    for path in ["/accounts/A1", "/kits/SK-1/codes"] {
+      expect anonymous().get(path).status() == 401
+    }
+  })
+}
+
+fn pay(receipt: Str, amount: Int, account: Str = "A1") -> Reply {
+  body = json.object().put("receipt", receipt).put("account", account).put("amount", amount)
+  office().post("/payments", body.finish())
+}
+
+fn shown(path: Str) -> Int { agent().get("/accounts/A1").int_at(path) }
+
+test "a payment that's reported again gets the same code, even days later" {
+  with_account(() => {
+    first = pay("R1", 350)
+    expect first.status() == 201 and first.int_at("code.days") == 7
+    wait(72h)
+    again = pay("R1", 350)
+    expect again.status() == 200 and again.body == first.body
+  })
+}
+
+test "a bad payment changes nothing" {
+  with_account(() => {
+    _ = open("A2", "SK-2")
+    _ = pay("R1", 350)
+    expect refusal(pay("R1", 351)) == "409 receipt_reused"
+    expect refusal(pay("R1", 350, "A2")) == "409 receipt_reused"
+    expect pay("r1", 350).status() == 400
+    expect pay("R2", 0).status() == 400
+    expect pay("R2", 350, "A9").status() == 404
+    expect shown("shillings.paid") == 350
+  })
+}
+
+test "the payment that reaches the price gets the unlock, and the excess is shown" {
+  with_account(() => {
+    expect not pay("R1", 1499).contains(`"unlock"`)
+    last = pay("R2", 21)
+    expect last.text_at("code.digits").starts_with("0002 9999 ")
+    expect last.json_at("account.unlock") == last.json_at("code")
+    expect shown("shillings.owed") == 0 and shown("shillings.overpaid") == 20
+  })
+}
+
+test "lost codes can be looked up, a page at a time" {
+  with_account(() => {
+    sent = [1, 2, 3].map(n => pay("R{n}", 50 * n).json_at("code"))
+    expect agent().get("/kits/SK-1/codes?limit=2").body
+      == "\{\"codes\":[{sent[0]},{sent[1]}],\"next\":3}"
+    expect agent().get("/kits/SK-1/codes?from=3").body == "\{\"codes\":[{sent[2]}]}"
+    expect agent().get("/kits/SK-1/codes?from=9").body == `{"codes":[]}`
+    expect agent().get("/kits/SK-2/codes").status() == 404
+  })
+}
+
+test "payments that arrive together each count once, and get different codes" {
+  with_account(() => {
+    replies = simulate(only: [], () => tasks.map_index(3, i => pay("R{i % 2}", 100)))
+    expect replies.map(reply => reply.status()).sorted() == [200, 201, 201]
+    numbers = replies.map(reply => reply.int_at("code.number"))
+    expect numbers[0] == numbers[2] and numbers[0] != numbers[1]
+    expect shown("days.waiting") == 4
+  })
+}
+
+test "whatever fails, a code that was sent is kept, and a retry doesn't pay twice" {
+  with_account(() => {
+    first = simulate(() => pay("R1", 100))
+    _ = pay("R2", 50)
+    again = pay("R1", 100)
+    if first.end is :status(201) { expect again.json_at("code") == first.json_at("code") }
+    expect shown("days.waiting") == 3
   })
 }

@@ -1,13 +1,16 @@
 // The stored data, and the rules that every change to it has to pass.
 import server/saved_state { Tx }
 import server/store
-import ./account { Account }
+import ./account { Account, CodeId, Shillings }
 import ./keypad { Secret }
 import ./kit { Kit }
+
+pub data Payment { account: Text, amount: Shillings, code: CodeId? }
 
 pub type State {
   pub secrets: store.Table<Text, Secret> = store.Table(),  // by the kit's serial
   pub accounts: store.Table<Text, Account, store.InMemory, AccountIndexes> = store.Table(),
+  pub payments: store.Table<Text, Payment> = store.Table(),  // by receipt
 }
 
 pub State is store.Tables
@@ -34,7 +37,7 @@ pub fn State.secret_of(self, kit: Kit) -> Secret {
 pub State is saved_state.Stored {
   fn rules(before: State, after: State, edit tx: Tx) {
     // A new table won't compile until it's listed here.
-    State { secrets, accounts } = after
+    State { secrets, accounts, payments } = after
 
     // A code's digits are worked out from the secret each time that they're shown.
     secrets_stay = secrets.all_old_rows(before.secrets, _ => false)
@@ -47,6 +50,22 @@ pub State is saved_state.Stored {
     })
 
     tx.guard_rule("an account keeps its plan, its kits and their codes", codes_stay)
+
+    payments_stay = payments.all_old_rows(before.payments, _ => false)
+    kept_payments = tx.keeps_rule("a payment never changes", payments_stay)
+    proved require kept_payments
+
+    paid_adds_up = payments.totals_match(
+      before.payments,
+      key: payment => payment.account,
+      amount: payment => payment.amount,
+      totals: accounts,
+      totals_before: before.accounts,
+      total: account => account.paid,
+    )
+
+    kept_totals = tx.keeps_rule("an account has paid the sum of its payments", paid_adds_up)
+    proved require kept_totals
   }
 }
 

@@ -10,8 +10,9 @@ fn sample_state() -> State {
   var state = State {}
   state.secrets.insert("SK-1", secret("01"))
   var account = Account(plan, "SK-1")
-  _ = account.pay(100)
+  code = account.pay(100)
   state.accounts.insert("A1", account)
+  state.payments.insert("R1", Payment { account: "A1", amount: 100, code })
   state
 }
 
@@ -45,4 +46,21 @@ test "an account keeps its plan, its kits and their codes" {
   expect broken_by(state => rewrite(edit state, Account(plan, "SK-2"), [100])) == rule
   expect broken_by(state => rewrite(edit state, Account(longer, "SK-1"), [100])) == rule
   expect broken_by(state => state.accounts.remove("A1")) == rule
+}
+
+test "a payment never changes" {
+  without_code = Payment { account: "A1", amount: 100, code: none }
+  expect broken_by(state => state.payments.put("R1", without_code)) == "a payment never changes"
+}
+
+fn pay(edit state: State, received: Shillings, credited: Shillings) {
+  state.payments.insert("R2", Payment { account: "A1", amount: received, code: none })
+  rewrite(edit state, Account(plan, "SK-1"), [100, credited])
+}
+
+test "an account has paid the sum of its payments" {
+  rule = "an account has paid the sum of its payments"
+  expect broken_by(state => pay(edit state, 50, 50)) is none
+  expect broken_by(state => pay(edit state, 50, 51)) == rule
+  expect broken_by(state => pay(edit state, 50, 49)) == rule
 }

@@ -1,13 +1,18 @@
 // The routes for one piece of hardware.
 import error
 import json { Json }
-import server/http { Created, Reply, Request, Response, Staff }
+import server/http { Created, Reply, Request, Response, SignedIn, Staff }
 import server/verbs { Verbs }
 import /src/ids { Serial }
 import /src/keypad { Secret }
-import /src/state { database }
+import /src/kit { Kit }
+import /src/state { database, State }
+import ./views { CodeView }
 
-pub fn add_routes(edit router: http.Router<Text>) { router.write("POST /kits", register) }
+pub fn add_routes(edit router: http.Router<Text>) {
+  router.write("POST /kits", register)
+  router.read("GET /kits/:serial/codes", list_codes)
+}
 
 data NewKit is Json { serial: Serial, secret: Text }
 data Registered is Json { serial: Text }
@@ -21,5 +26,32 @@ fn register(caller: Staff<Text>, request: Request, new: NewKit) -> Response {
 
     state.secrets.insert(new.serial, secret)
     Created(Registered { serial: new.serial }).respond()
+  })
+}
+
+fn find_kit(state: State, serial: Str) -> Kit {
+  (_, account) = error.found(state.account_with(serial))
+  account.kits[account.index_of(serial)]
+}
+
+// `from` is a code's number, and a reply's `next` is the `from` of the following page.
+type PageSize = Int where 1 <= it <= 200
+data Wanted is http.Query { from: Size = 0, limit: PageSize = 50 }
+
+// Returns the wanted part of the numbers from `first` through `last`, and the one after that part.
+fn Wanted.page(self, first: Int, last: Int) -> (List<Int>, Int?) {
+  start = max(@from, first)
+  end = min(start + @limit, last + 1)
+  (List.filled_by(max(end - start, 0), i => start + i), if end <= last { end } else { none })
+}
+
+data Codes is Json { codes: List<CodeView>, next: Int? }
+
+// This is how a lost message is sent again.
+fn list_codes(_: SignedIn<Text>, request: Request, serial: Serial, wanted: Wanted) -> Codes {
+  database.read(request, state => {
+    kit = find_kit(state, serial)
+    (numbers, next) = wanted.page(1, kit.codes.size)
+    Codes { codes: numbers.map(number => CodeView(state, kit, number)), next }
   })
 }

@@ -1,6 +1,6 @@
 // One household's purchase: what they've paid, and the codes that they got for it.
 import server/store
-import ./keypad { Days, max_days }
+import ./keypad { Days, Display, max_days }
 import ./kit { Code, Kit }
 
 pub type Shillings = Int where 1 <= it <= 100_000_000
@@ -23,7 +23,7 @@ pub type Account {
   pub readonly covered_by_unlock: Days = 0,  // Days that need no code, since the kit is paid off.
 }
   // The days add up to exactly what was paid for.
-  claim @kits.sum(kit => kit.waiting) + @covered_by_unlock
+  claim @kits.sum(kit => kit.used + kit.waiting) + @covered_by_unlock
     == min(@paid / @plan.daily_price, @plan.days)
 
   // A household that has paid in full has an unlock for the kit in their house.
@@ -48,33 +48,86 @@ pub fn Account.index_of(self, serial: Str) -> Size {
   @kits.find_where(kit => kit.serial == serial) else panic("the kit is another account's")
 }
 
-fn Account.newest_code(self) -> CodeId {
-  CodeId { kit: @kits.size - 1, number: @installed().codes.size }
-}
-
 pub fn Account.is_paid_off(self) -> Bool { @paid >= @plan.price() }
 
 // Returns the code that the payment buys. Shillings that don't make up a whole day
 // count toward the next.
 pub fn Account.pay(edit self, amount: Shillings) -> CodeId? {
-  spec bought = (old @paid + amount) / old @plan.daily_price - old @paid / old @plan.daily_price
   claim @paid == old @paid + amount and @plan == old @plan
-  claim if not @is_paid_off() and bought > 0 {
-    result == @newest_code()
-      and @installed().codes.last()?.grant is some(:days(days))
-      and days == bought
+  claim (result is none) == (@plan.days_for(@paid) == @plan.days_for(old @paid))
+  claim if result is not none {
+    @has_issued(old self, result, Code {
+      grant: if @is_paid_off() {
+        :unlock
+      } else {
+        :days(@paid / @plan.daily_price - old @paid / @plan.daily_price)
+      },
+      reason: :payment,
+    })
   }
 
   days = @plan.days_for(@paid + amount) - @plan.days_for(@paid)
   @paid += amount
   if days == 0 { return none }
-  edit kit = @kits[@kits.size - 1]
-  if @paid >= @plan.price() {
-    @covered_by_unlock += days
-    kit.issue(Code { grant: :unlock, reason: :payment })
-  } else {
-    kit.issue(Code { grant: :days(days), reason: :payment })
+  if @paid < @plan.price() {
+    return issue(edit @kits, Code { grant: :days(days), reason: :payment })
   }
 
-  @newest_code()
+  @covered_by_unlock += days
+  issue(edit @kits, Code { grant: :unlock, reason: :payment })
+}
+
+// There's no code if nothing was skipped, or if the unlock covers it.
+pub data Replacement { days: Days, code: CodeId? }
+
+// Takes in a reading of the kit at `index`, and replaces the days that it skipped.
+pub fn Account.record_reading(edit self, index: Size, display: Display) -> Replacement {
+  require index < @kits.size
+  claim succeeds == (old @kits[index]).could_show(display)
+  claim if fails { identical(self, old self) }
+  claim @paid == old @paid
+  claim if succeeds { @has_replaced(old self, index, result) }
+
+  skipped = @kits[index].settle(display)
+  is_paid_off = @paid >= @plan.price()
+  make_good(edit @kits, edit @covered_by_unlock, skipped, is_paid_off)
+}
+
+// This takes an account's fields, since its books don't balance until it's done.
+fn make_good(
+  edit kits: List<Kit>,
+  edit covered: Days,
+  days: Days,
+  is_paid_off: Bool,
+) -> Replacement {
+  if days == 0 or is_paid_off {
+    covered += days
+    return Replacement { days, code: none }
+  }
+
+  Replacement { days, code: issue(edit kits, Code { grant: :days(days), reason: :replacement }) }
+}
+
+// A new code is always for the kit in the house.
+fn issue(edit kits: List<Kit>, code: Code) -> CodeId {
+  kit = kits.size - 1
+  kits[kit].issue(code)
+  CodeId { kit, number: kits[kit].codes.size }
+}
+
+// Whether the kit in the house has got just one more code since `before`, which `id` names.
+spec fn Account.has_issued(self, before: Account, id: CodeId?, code: Code) -> Bool {
+  @installed().codes == before.installed().codes + [code]
+    and id is some(named)
+    and named.kit == @kits.size - 1
+    and named.number == @installed().codes.size
+}
+
+spec fn Account.has_replaced(self, before: Account, index: Size, made: Replacement) -> Bool {
+  made.days == @kits[index].replaced - before.kits[index].replaced
+    and if made.days > 0 and not @is_paid_off() {
+      @has_issued(before, made.code, Code { grant: :days(made.days), reason: :replacement })
+    } else {
+      made.code is none and @installed().codes == before.installed().codes
+    }
 }

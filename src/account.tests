@@ -25,3 +25,48 @@ test "the last shilling buys the unlock, and more buys nothing" {
   expect account.grants() == [:days(29), :unlock]
   expect account.paid == 2000 and account.covered_by_unlock == 1
 }
+
+// Returns the days that are replaced after this reading of the first kit.
+fn Account.reads(edit self, last_code: Size, total_days: Days) -> Days {
+  @record_reading(0, Display { last_code, total_days }).days
+}
+
+// The first kit's days that are used, waiting and replaced.
+fn Account.books(self) -> (Int, Int, Int) { (@kits[0].used, @kits[0].waiting, @kits[0].replaced) }
+
+test "days are replaced once the kit has passed their code, and not before" {
+  var account = account_after([350, 150, 250])
+  expect account.reads(1, 7) == 0
+  expect account.books() == (7, 8, 0)
+  expect account.reads(3, 12) == 3
+  expect account.books() == (12, 3, 3)
+  expect account.installed().fates == [:accepted, :skipped, :accepted]
+  expect account.grants() == [:days(7), :days(3), :days(5), :days(3)]
+}
+
+test "a repeated reading replaces nothing, and a skipped replacement is replaced again" {
+  var account = account_after([350, 150])
+  expect account.reads(2, 3) == 7
+  expect account.reads(2, 3) == 0
+  _ = account.pay(50)
+  expect account.reads(4, 4) == 7
+  expect account.books() == (4, 7, 14)
+}
+
+test "a reading that's old, or that no typing could lead to, is refused" {
+  var account = account_after([350, 50, 50, 50, 50, 50, 50])
+  expect account.reads(1, 7) == 0
+  expect account.reads(0, 0) fails :stale_reading
+  for (last_code, total_days) in [(1, 6), (1, 8), (2, 7), (2, 9), (7, 8), (8, 13)] {
+    expect account.reads(last_code, total_days) fails :impossible_reading
+  }
+}
+
+test "the unlock covers days that a paid-off kit skipped, and stays its last code" {
+  var account = account_after([350, 150, 1000])
+  expect account.reads(2, 3) == 7
+  expect account.grants() == [:days(7), :days(3), :unlock]
+  expect account.covered_by_unlock == 27
+  expect account.reads(3, 3) == 0
+  expect account.installed().fates == [:skipped, :accepted, :accepted]
+}

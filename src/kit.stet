@@ -1,30 +1,89 @@
 // The service's record of one piece of hardware: the codes issued for it, and what became of them.
+// A code is *waiting* while the kit may still accept it, and *settled* once it's known not to.
 import json { Json }
 import server/store
-import ./keypad { Days, Grant }
+import ./fates { Fate }
+import ./keypad { Days, Display, Grant }
+import ./possible { States, can_reach }
 
 // Why a code was issued.
-pub type Reason = payment
+pub type Reason = payment | replacement
 pub Reason is Json
 
 pub data Code { grant: Grant, reason: Reason }
 
+pub type Refusal = stale_reading | impossible_reading
+
 pub type Kit {
   pub readonly serial: Text,
   pub readonly codes: List<Code> = [],  // Code number n is at index n - 1.
+  pub readonly fates: List<Fate> = [],  // One for each settled code. Those are the first ones.
+  pub readonly used: Days = 0,
   pub readonly waiting: Days = 0,
+  pub readonly replaced: Size = 0,
 }
-  claim @waiting == @codes.sum(code => code.grant.days_added())
+  claim @fates.size <= @codes.size
+
+  // Only a settled code's days are ever replaced, and only those that weren't used.
+  claim @used + @replaced == @codes[..@fates.size].sum(code => code.grant.days_added())
+  claim @waiting == @codes[@fates.size..].sum(code => code.grant.days_added())
 
 pub Kit is store.Row
 Kit is Equal
 
 pub fn Kit.new(serial: Str) -> Kit { Kit { serial } }
 
+// The number of the last settled code.
+pub fn Kit.settled(self) -> Size { @fates.size }
+
+// The days on each waiting code.
+pub fn Kit.waiting_days(self) -> List<Days> {
+  @codes[@settled()..].map(code => code.grant.days_added())
+}
+
+// No later code can make a kit skip an unlock that's the last on its list.
+pub fn Kit.ends_with_unlock(self) -> Bool { @codes.last()?.grant == :unlock }
+
 pub fn Kit.issue(edit self, code: Code) {
   @codes.push(code)
   @waiting += code.grant.days_added()
 }
 
-// No later code can make a kit skip an unlock that's the last on its list.
-pub fn Kit.ends_with_unlock(self) -> Bool { @codes.last()?.grant == :unlock }
+pub spec fn Kit.could_show(self, display: Display) -> Bool {
+  can_reach(
+    @codes[@fates.size..].map(code => code.grant.days_added()),
+    display.last_code - @fates.size,
+    display.total_days - @used,
+  )
+}
+
+// Settles the codes that the kit has passed, and returns the days on those that it skipped. The kit
+// may have moved on since it was read, but it never goes back.
+pub fn Kit.settle(edit self, display: Display) -> Days {
+  claim succeeds == (old self).could_show(display)
+  claim if fails { identical(self, old self) }
+  claim @codes == old @codes and @serial == old @serial
+  claim if succeeds {
+    @settled() == display.last_code
+      and @used == display.total_days
+      and @replaced == old @replaced + result
+      and @used + @waiting + result == old @used + old @waiting
+  }
+
+  passed = display.last_code - @settled()
+  gained = display.total_days - @used
+  if passed < 0 { fail Refusal.stale_reading }
+  days = @waiting_days()
+  states = States(days)
+  if not states.has(passed, gained) { fail Refusal.impossible_reading }
+  proof possible.gain_is_limited(days, passed, gained)
+
+  days_passed = days[..passed].sum()
+  prove days_passed == @codes[@fates.size..display.last_code].sum(code => code.grant.days_added())
+  skipped = days_passed - gained
+  @fates.append(fates.explain(states, days[..passed], gained))
+  @waiting -= days_passed
+  @used += gained
+  @replaced += skipped
+  skipped
+}

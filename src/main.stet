@@ -11,12 +11,14 @@ import ./access
 import ./routes/accounts
 import ./routes/kits
 import ./routes/payments
+import ./routes/readings
 import ./state { database }
 
 fn add_routes(edit router: http.Router<Text>) {
   accounts.add_routes(edit router)
   kits.add_routes(edit router)
   payments.add_routes(edit router)
+  readings.add_routes(edit router)
   router.health("/healthz", () => true)
 }
 

@@ -3,6 +3,7 @@ import codec
 import json
 import tasks
 import server/scenarios { Reply, TestClient, anonymous, as_user, kill, start, wait }
+import ./hardware { Hardware, secret_of }
 
 with scenarios
 
@@ -21,11 +22,11 @@ fn agent() -> TestClient { signed_in("amos") }
 // Returns a refusal's status and code, such as "409 serial_taken".
 fn refusal(reply: Reply) -> Text { "{reply.status()} {reply.text_at("error")}" }
 
-fn secret_of(serial: Str) -> Text { codec.hex(serial.pad_end(16, '.')) }
-
 fn register(serial: Str) -> Reply {
-  office()
-    .post("/kits", json.object().put("serial", serial).put("secret", secret_of(serial)).finish())
+  office().post(
+    "/kits",
+    json.object().put("serial", serial).put("secret", codec.hex(secret_of(serial))).finish(),
+  )
 }
 
 test "a kit is registered once, even across a crash" {
@@ -86,7 +87,7 @@ test "an account needs a new id, and a registered kit that nobody has had" {
 
 test "strangers can't read anything" {
   with_account(() => {
-    for path in ["/accounts/A1", "/kits/SK-1/codes"] {
+    for path in ["/accounts/A1", "/kits/SK-1/codes", "/kits/SK-1/states"] {
       expect anonymous().get(path).status() == 401
     }
   })
@@ -160,5 +161,86 @@ test "whatever fails, a code that was sent is kept, and a retry doesn't pay twic
     again = pay("R1", 100)
     if first.end is :status(201) { expect again.json_at("code") == first.json_at("code") }
     expect shown("days.waiting") == 3
+  })
+}
+
+// Makes these payments, and returns the digits of their codes.
+fn buy(amounts: [Int]) -> List<Text> {
+  var digits = List<Text>()
+  for i, amount in amounts { digits.push(pay("B{i}", amount).text_at("code.digits")) }
+  digits
+}
+
+fn report(kit: Hardware) -> Reply { agent().post("/kits/{kit.serial}/readings", kit.reading()) }
+
+// Buys codes for 7, 3 and 5 days, and returns a kit that has had only the second.
+fn kit_that_skipped_a_week() -> Hardware {
+  var kit = Hardware { serial: "SK-1" }
+  expect kit.enter(buy([350, 150, 250])[1])
+  kit
+}
+
+test "a reading finds the skipped code, and the household gets every day" {
+  with_account(() => {
+    var kit = kit_that_skipped_a_week()
+    outcome = report(kit)
+    expect outcome.text_at("settled.0.status") == "skipped"
+    expect outcome.text_at("settled.1.status") == "accepted"
+    expect not outcome.json_at("settled").contains("digits")
+    expect outcome.json_at("replacement") == outcome.json_at("to_type.1")
+    expect outcome.json_at("account.days") == `{"issued":22,"used":3,"waiting":12,"replaced":7}`
+    for i in 0..2 { expect kit.enter(outcome.text_at("to_type.{i}.digits")) }
+    expect report(kit).json_at("account.days") == `{"issued":22,"used":15,"waiting":0,"replaced":7}`
+  })
+}
+
+test "a reading narrows the states that a kit could be in" {
+  with_account(() => {
+    kit = kit_that_skipped_a_week()
+    before = agent().get("/kits/SK-1/states")
+    expect before.int_at("count") == 8
+    expect before.json_at("states.3") == `{"last_code":3,"total_days":[5,8,12,15]}`
+    _ = report(kit)
+    after = agent().get("/kits/SK-1/states")
+    expect after.int_at("count") == 4
+    expect after.json_at("states.0") == `{"last_code":2,"total_days":[3]}`
+    expect after.json_at("states.2") == `{"last_code":4,"total_days":[10,15]}`
+  })
+}
+
+test "a reading that's miscopied, impossible, old or a stranger's replaces nothing" {
+  with_account(() => {
+    var kit = Hardware { serial: "SK-1" }
+    for digits in buy([350, 150]) { expect kit.enter(digits) }
+    miscopied = kit.reading().replace(`"total_days":10`, `"total_days":3`)
+    expect refusal(agent().post("/kits/SK-1/readings", miscopied)) == "422 misread"
+    expect refusal(report(Hardware { ..kit, total_days: 9 })) == "409 impossible_reading"
+    expect anonymous().post("/kits/SK-1/readings", kit.reading()).status() == 401
+    expect report(kit).status() == 200
+    expect refusal(report(Hardware { serial: "SK-1" })) == "409 stale_reading"
+    expect shown("days.replaced") == 0
+  })
+}
+
+test "two reports of one reading, beside a payment, replace the days once" {
+  with_account(() => {
+    kit = kit_that_skipped_a_week()
+    replies = simulate(only: [], () => tasks.map_index(3, i => if i < 2 {
+      report(kit)
+    } else {
+      pay("R1", 50)
+    }))
+
+    expect replies[..2].map(reply => reply.int_at("days_replaced")).sorted() == [0, 7]
+    expect replies[2].status() == 201 and shown("days.waiting") == 13
+  })
+}
+
+test "whatever fails, a reading that's sent again replaces the days once" {
+  with_account(() => {
+    kit = kit_that_skipped_a_week()
+    _ = simulate(() => report(kit))
+    expect report(kit).int_at("to_type.1.days") == 7
+    expect shown("days.replaced") == 7
   })
 }

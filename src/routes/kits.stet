@@ -6,12 +6,14 @@ import server/verbs { Verbs }
 import /src/ids { Serial }
 import /src/keypad { Secret }
 import /src/kit { Kit }
+import /src/possible { States }
 import /src/state { database, State }
 import ./views { CodeView }
 
 pub fn add_routes(edit router: http.Router<Text>) {
   router.write("POST /kits", register)
   router.read("GET /kits/:serial/codes", list_codes)
+  router.read("GET /kits/:serial/states", list_states)
 }
 
 data NewKit is Json { serial: Serial, secret: Text }
@@ -53,5 +55,27 @@ fn list_codes(_: SignedIn<Text>, request: Request, serial: Serial, wanted: Wante
     kit = find_kit(state, serial)
     (numbers, next) = wanted.page(1, kit.codes.size)
     Codes { codes: numbers.map(number => CodeView(state, kit, number)), next }
+  })
+}
+
+data StatesAt { last_code: Int, total_days: List<Int> }
+data PossibleStates is Json { count: Int, states: List<StatesAt>, next: Int? }
+
+fn list_states(
+  _: SignedIn<Text>,
+  request: Request,
+  serial: Serial,
+  wanted: Wanted,
+) -> PossibleStates {
+  database.read(request, state => {
+    kit = find_kit(state, serial)
+    all = States(kit.waiting_days())
+    (numbers, next) = wanted.page(kit.settled(), kit.codes.size)
+    states = numbers.map(last_code => {
+      gains = all.gains_at(last_code - kit.settled())
+      StatesAt { last_code, total_days: gains.map(gained => kit.used + gained) }
+    })
+
+    PossibleStates { count: all.count(), states, next }
   })
 }

@@ -35,7 +35,7 @@ fn pay(caller: Staff<Text>, request: Request, new: NewPayment) -> Response {
 fn outcome(state: State, payment: Payment) -> Paid {
   account = state.accounts.get(payment.account) else panic("an account is never removed")
   Paid {
-    code: payment.code.map(id => CodeView(state, account.kits[id.kit], id.number)),
+    code: views.code_if_any(state, account, payment.code),
     account: AccountView(state, payment.account, account),
   }
 }

@@ -1,8 +1,8 @@
 // What the routes send. These types are apart from the stored ones, so that a new stored field
 // isn't sent by accident.
 import json { Json }
-import /src/account { Account }
-import /src/kit { Kit, Reason }
+import /src/account { Account, CodeId }
+import /src/kit { Code, Kit, Reason }
 import /src/state { State }
 
 pub data CodeView is Json {
@@ -11,33 +11,65 @@ pub data CodeView is Json {
   days: Int,
   unlocks: Bool,
   reason: Reason,
-  digits: Text,
+  status: Text,
+  digits: Text?,  // Only while it's waiting, since a settled code's days may have been replaced.
 }
 
 pub fn CodeView.new(state: State, kit: Kit, number: Int) -> CodeView {
-  issued = kit.codes[number - 1]
+  Code { grant, reason } = kit.codes[number - 1]
+  fate = kit.fates.get(number - 1)
   CodeView {
     kit: kit.serial,
     number,
-    days: issued.grant.days_added(),
-    unlocks: issued.grant is :unlock,
-    reason: issued.reason,
-    digits: state.secret_of(kit).code_digits(number, issued.grant),
+    days: grant.days_added(),
+    unlocks: grant is :unlock,
+    reason,
+    status: fate?.name else "waiting",
+    digits: if fate is none { state.secret_of(kit).code_digits(number, grant) } else { none },
   }
 }
 
-pub data KitView is Json { serial: Text, codes_issued: Int, days_waiting: Int }
+pub fn code_if_any(state: State, account: Account, id: CodeId?) -> CodeView? {
+  id.map(code => CodeView(state, account.kits[code.kit], code.number))
+}
 
-fn kit_view(kit: Kit) -> KitView {
-  KitView { serial: kit.serial, codes_issued: kit.codes.size, days_waiting: kit.waiting }
+pub fn settled_codes(state: State, kit: Kit, after: Size) -> List<CodeView> {
+  List.filled_by(kit.settled() - after, i => CodeView(state, kit, after + i + 1))
+}
+
+pub fn waiting_codes(state: State, kit: Kit) -> List<CodeView> {
+  List.filled_by(kit.codes.size - kit.settled(), i => CodeView(state, kit, kit.settled() + i + 1))
+}
+
+pub data DayCounts { issued: Int, used: Int, waiting: Int, replaced: Int }
+
+fn count_days(kits: [Kit]) -> DayCounts {
+  DayCounts {
+    issued: kits.sum(kit => kit.codes.sum(code => code.grant.days_added())),
+    used: kits.sum(kit => kit.used),
+    waiting: kits.sum(kit => kit.waiting),
+    replaced: kits.sum(kit => kit.replaced),
+  }
+}
+
+pub data KitView { serial: Text, codes_issued: Int, codes_settled: Int, days: DayCounts }
+
+fn KitView.new(kit: Kit) -> KitView {
+  KitView {
+    serial: kit.serial,
+    codes_issued: kit.codes.size,
+    codes_settled: kit.settled(),
+    days: count_days([kit]),
+  }
 }
 
 pub data Money { daily_price: Int, price: Int, paid: Int, owed: Int, overpaid: Int }
-pub data DayCounts { bought: Int, waiting: Int, covered_by_unlock: Int }
 
 pub data AccountView is Json {
   id: Text,
   shillings: Money,
+  days_bought: Int,
+  days_covered_by_unlock: Int,
   days: DayCounts,
   kits: List<KitView>,
   unlock: CodeView?,
@@ -54,12 +86,10 @@ pub fn AccountView.new(state: State, id: Str, account: Account) -> AccountView {
       owed: max(plan.price() - paid, 0),
       overpaid: max(paid - plan.price(), 0),
     },
-    days: DayCounts {
-      bought: plan.days_for(paid),
-      waiting: account.kits.sum(kit => kit.waiting),
-      covered_by_unlock: account.covered_by_unlock,
-    },
-    kits: account.kits.map(kit_view),
+    days_bought: plan.days_for(paid),
+    days_covered_by_unlock: account.covered_by_unlock,
+    days: count_days(account.kits),
+    kits: account.kits.map(kit => KitView(kit)),
     unlock: if account.is_paid_off() {
       CodeView(state, installed, installed.codes.size)
     } else {

@@ -93,6 +93,16 @@ pub fn Account.record_reading(edit self, index: Size, display: Display) -> Repla
   make_good(edit @kits, edit @covered_by_unlock, skipped, is_paid_off)
 }
 
+// Puts new hardware in the house. The old kit's days stay waiting, since it may still accept them.
+pub fn Account.swap(edit self, serial: Str) {
+  claim @installed().serial == serial and @kits[..@kits.size - 1] == old @kits
+  claim @paid == old @paid
+
+  var kit = Kit(serial)
+  if @is_paid_off() { kit.issue(Code { grant: :unlock, reason: :swap }) }
+  @kits.push(kit)
+}
+
 // This takes an account's fields, since its books don't balance until it's done.
 fn make_good(
   edit kits: List<Kit>,

@@ -7,7 +7,7 @@ import ./keypad { Days, Display, Grant }
 import ./possible { States, can_reach }
 
 // Why a code was issued.
-pub type Reason = payment | replacement
+pub type Reason = payment | replacement | swap
 pub Reason is Json
 
 pub data Code { grant: Grant, reason: Reason }

@@ -51,7 +51,7 @@ test "a kit needs a well-formed serial and a long secret" {
 
 test "the office's routes refuse agents and strangers" {
   with_server(() => {
-    for path in ["/kits", "/accounts", "/payments"] {
+    for path in ["/kits", "/accounts", "/payments", "/accounts/A1/swaps"] {
       expect agent().post(path, `{}`).status() == 403
       expect anonymous().post(path, `{}`).status() == 401
       expect signed_in("mallory").post(path, `{}`).status() == 401
@@ -242,5 +242,55 @@ test "whatever fails, a reading that's sent again replaces the days once" {
     _ = simulate(() => report(kit))
     expect report(kit).int_at("to_type.1.days") == 7
     expect shown("days.replaced") == 7
+  })
+}
+
+fn swap_to(serial: Str) -> Reply {
+  office().post("/accounts/A1/swaps", json.object().put("kit", serial).finish())
+}
+
+test "the new kit is unlocked, whether the last payment is before or after the swap" {
+  pays_first = each(true, false)
+  with_account(() => {
+    if pays_first { _ = pay("R1", 1500) }
+    expect swap_to("SK-2").contains(`"unlock"`) == pays_first
+    if not pays_first { _ = pay("R1", 1500) }
+    digits = agent().get("/accounts/A1").text_at("unlock.digits")
+    var old_kit = Hardware { serial: "SK-1" }, new_kit = Hardware { serial: "SK-2" }
+    expect not old_kit.enter(digits)
+    expect new_kit.enter(digits) and new_kit.is_unlocked
+  })
+}
+
+test "a swap replaces nothing, and what the old kit turns out to have skipped goes to the new one" {
+  with_account(() => {
+    old_kit = kit_that_skipped_a_week()
+    expect swap_to("SK-2").int_at("kits.1.codes_issued") == 0
+    var new_kit = Hardware { serial: "SK-2" }
+    expect new_kit.enter(report(old_kit).text_at("replacement.digits"))
+    expect new_kit.total_days == 7 and shown("kits.0.days.waiting") == 5
+  })
+}
+
+test "a swap needs a registered kit that nobody has had" {
+  with_account(() => {
+    expect refusal(swap_to("SK-9")) == "422 unknown_kit"
+    expect swap_to("SK-2").status() == 201
+    for serial in ["SK-1", "SK-2"] {
+      expect refusal(swap_to(serial)) == "409 kit_taken"
+      expect refusal(open("A2", serial)) == "409 kit_taken"
+    }
+  })
+}
+
+test "when the last payment races a swap, the new kit gets the unlock" {
+  with_account(() => {
+    _ = simulate(only: [], () => tasks.map_index(2, i => if i == 0 {
+      pay("R1", 1500)
+    } else {
+      swap_to("SK-2")
+    }))
+
+    expect agent().get("/accounts/A1").text_at("unlock.kit") == "SK-2"
   })
 }

@@ -1,4 +1,4 @@
-// The routes that open an account and show it.
+// The routes that open an account, show it and swap its hardware.
 import error
 import json { Json }
 import server/http { Created, Reply, Request, Response, SignedIn, Staff }
@@ -11,6 +11,7 @@ import ./views { AccountView }
 pub fn add_routes(edit router: http.Router<Text>) {
   router.write("POST /accounts", open)
   router.read("GET /accounts/:id", show)
+  router.write("POST /accounts/:id/swaps", swap_kit)
 }
 
 data NewAccount is Json { id: AccountId, kit: Serial, daily_price: Shillings, days: PlanDays }
@@ -25,6 +26,18 @@ fn open(caller: Staff<Text>, request: Request, new: NewAccount) -> Response {
     account = Account(Plan { daily_price: new.daily_price, days: new.days }, new.kit)
     state.accounts.insert(new.id, account)
     Created(AccountView(state, new.id, account)).respond()
+  })
+}
+
+data Swap is Json { kit: Serial }
+
+fn swap_kit(caller: Staff<Text>, request: Request, id: AccountId, new: Swap) -> Response {
+  database.write(request, caller, (state, _) => {
+    var account = error.found(state.accounts.get(id))
+    check_in_stock(state, new.kit)
+    account.swap(new.kit)
+    state.accounts.put(id, account)
+    Created(AccountView(state, id, account)).respond()
   })
 }
 

@@ -1,7 +1,7 @@
 // One household's purchase: what they've paid, and the codes that they got for it.
 import server/store
 import ./keypad { Days, Display, max_days }
-import ./kit { Code, Kit }
+import ./kit { Code, Kit, LastState, Refusal }
 
 pub type Shillings = Int where 1 <= it <= 100_000_000
 pub type PlanDays = Int where 1 <= it <= max_days
@@ -27,7 +27,7 @@ pub type Account {
     == min(@paid / @plan.daily_price, @plan.days)
 
   // A household that has paid in full has an unlock for the kit in their house.
-  claim @kits.size > 0
+  claim @kits.size > 0 and not @kits[@kits.size - 1].is_retired
   claim if @paid >= @plan.daily_price * @plan.days { @kits[@kits.size - 1].ends_with_unlock() }
 
   // Nobody else has one.
@@ -101,6 +101,22 @@ pub fn Account.swap(edit self, serial: Str) {
   var kit = Kit(serial)
   if @is_paid_off() { kit.issue(Code { grant: :unlock, reason: :swap }) }
   @kits.push(kit)
+}
+
+// Records that the swapped-out kit at `index` will never take another code, and replaces the days
+// that it never got.
+pub fn Account.retire(edit self, index: Size, last: LastState) -> Replacement {
+  require index < @kits.size
+  claim if fails { identical(self, old self) }
+  claim @paid == old @paid
+  claim if succeeds {
+    @kits[index].is_retired and @has_replaced(old self, index, result)
+  }
+
+  if index == @kits.size - 1 { fail Refusal.still_installed }
+  unused = @kits[index].retire(last)
+  is_paid_off = @paid >= @plan.price()
+  make_good(edit @kits, edit @covered_by_unlock, unused, is_paid_off)
 }
 
 // This takes an account's fields, since its books don't balance until it's done.

@@ -12,7 +12,16 @@ pub Reason is Json
 
 pub data Code { grant: Grant, reason: Reason }
 
-pub type Refusal = stale_reading | impossible_reading
+pub type Refusal =
+  | stale_reading
+  | impossible_reading
+  | kit_retired
+  | still_installed
+  | too_many_days
+
+// What's known of a kit as it's retired. If its display is dead, that's only the office's estimate
+// of how many of its waiting days it never got.
+pub type LastState = display(Display) | unused_days(Days)
 
 pub type Kit {
   pub readonly serial: Text,
@@ -21,8 +30,10 @@ pub type Kit {
   pub readonly used: Days = 0,
   pub readonly waiting: Days = 0,
   pub readonly replaced: Size = 0,
+  pub readonly is_retired: Bool = false,  // The hardware has been taken back or destroyed.
 }
   claim @fates.size <= @codes.size
+  claim if @is_retired { @fates.size == @codes.size }
 
   // Only a settled code's days are ever replaced, and only those that weren't used.
   claim @used + @replaced == @codes[..@fates.size].sum(code => code.grant.days_added())
@@ -45,16 +56,19 @@ pub fn Kit.waiting_days(self) -> List<Days> {
 pub fn Kit.ends_with_unlock(self) -> Bool { @codes.last()?.grant == :unlock }
 
 pub fn Kit.issue(edit self, code: Code) {
+  require not @is_retired
+
   @codes.push(code)
   @waiting += code.grant.days_added()
 }
 
 pub spec fn Kit.could_show(self, display: Display) -> Bool {
-  can_reach(
-    @codes[@fates.size..].map(code => code.grant.days_added()),
-    display.last_code - @fates.size,
-    display.total_days - @used,
-  )
+  not @is_retired
+    and can_reach(
+      @codes[@fates.size..].map(code => code.grant.days_added()),
+      display.last_code - @fates.size,
+      display.total_days - @used,
+    )
 }
 
 // Settles the codes that the kit has passed, and returns the days on those that it skipped. The kit
@@ -62,7 +76,7 @@ pub spec fn Kit.could_show(self, display: Display) -> Bool {
 pub fn Kit.settle(edit self, display: Display) -> Days {
   claim succeeds == (old self).could_show(display)
   claim if fails { identical(self, old self) }
-  claim @codes == old @codes and @serial == old @serial
+  claim @codes == old @codes and @serial == old @serial and @is_retired == old @is_retired
   claim if succeeds {
     @settled() == display.last_code
       and @used == display.total_days
@@ -70,6 +84,7 @@ pub fn Kit.settle(edit self, display: Display) -> Days {
       and @used + @waiting + result == old @used + old @waiting
   }
 
+  if @is_retired { fail Refusal.kit_retired }
   passed = display.last_code - @settled()
   gained = display.total_days - @used
   if passed < 0 { fail Refusal.stale_reading }
@@ -86,4 +101,44 @@ pub fn Kit.settle(edit self, display: Display) -> Days {
   @used += gained
   @replaced += skipped
   skipped
+}
+
+// Settles every code, and returns the days on them that the kit never got.
+pub fn Kit.retire(edit self, last: LastState) -> Days {
+  claim if fails { identical(self, old self) }
+  claim @codes == old @codes and @serial == old @serial
+  claim if succeeds {
+    @is_retired
+      and @replaced == old @replaced + result
+      and @used + @waiting + result == old @used + old @waiting
+  }
+
+  claim if last is :display(display) {
+    succeeds == (old self).could_show(display) and (fails or @used == display.total_days)
+  }
+
+  if @is_retired { fail Refusal.kit_retired }
+  match last {
+    :display(display) => {
+      skipped = @settle(display)
+      unused = @waiting
+      @close(unused, :skipped)
+      skipped + unused
+    }
+    :unused_days(unused) => {
+      if unused > @waiting { fail Refusal.too_many_days }
+      @close(unused, :uncertain)
+      unused
+    }
+  }
+}
+
+fn Kit.close(edit self, unused: Days, fate: Fate) {
+  require unused <= @waiting
+
+  @fates.grow_to(@codes.size, fate)
+  @used += @waiting - unused
+  @replaced += unused
+  @waiting = 0
+  @is_retired = true
 }

@@ -51,7 +51,7 @@ test "a kit needs a well-formed serial and a long secret" {
 
 test "the office's routes refuse agents and strangers" {
   with_server(() => {
-    for path in ["/kits", "/accounts", "/payments", "/accounts/A1/swaps"] {
+    for path in ["/kits", "/accounts", "/payments", "/accounts/A1/swaps", "/kits/SK-1/retirement"] {
       expect agent().post(path, `{}`).status() == 403
       expect anonymous().post(path, `{}`).status() == 401
       expect signed_in("mallory").post(path, `{}`).status() == 401
@@ -292,5 +292,48 @@ test "when the last payment races a swap, the new kit gets the unlock" {
     }))
 
     expect agent().get("/accounts/A1").text_at("unlock.kit") == "SK-2"
+  })
+}
+
+fn retire(kit: Hardware) -> Reply {
+  office().post("/kits/{kit.serial}/retirement", "\{\"reading\":{kit.reading()}}")
+}
+
+fn retire_dead(serial: Str, unused_days: Int) -> Reply {
+  office().post("/kits/{serial}/retirement", json.object().put("unused_days", unused_days).finish())
+}
+
+test "retiring the old kit moves the days that it never got to the new one, once" {
+  with_account(() => {
+    old_kit = kit_that_skipped_a_week()
+    expect refusal(retire(old_kit)) == "409 still_installed"
+    _ = swap_to("SK-2")
+    outcome = retire(old_kit)
+    expect outcome.json_at("account.days") == `{"issued":27,"used":3,"waiting":12,"replaced":12}`
+    var new_kit = Hardware { serial: "SK-2" }
+    expect new_kit.enter(outcome.text_at("replacement.digits")) and new_kit.total_days == 12
+
+    for reply in [
+      retire(old_kit),
+      retire_dead("SK-1", 0),
+      report(old_kit),
+      agent().get("/kits/SK-1/states"),
+    ] {
+      expect refusal(reply) == "409 kit_retired"
+    }
+
+    expect not agent().get("/kits/SK-1/codes").contains("digits")
+  })
+}
+
+test "a kit with a dead display is retired on an estimate, of at most its waiting days" {
+  with_account(() => {
+    _ = buy([350, 150])
+    _ = swap_to("SK-2")
+    expect office().post("/kits/SK-1/retirement", `{}`).status() == 400
+    expect refusal(retire_dead("SK-1", 11)) == "409 too_many_days"
+    outcome = retire_dead("SK-1", 3)
+    expect outcome.text_at("settled.1.status") == "uncertain"
+    expect outcome.json_at("account.days") == `{"issued":13,"used":7,"waiting":3,"replaced":3}`
   })
 }

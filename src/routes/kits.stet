@@ -69,6 +69,7 @@ fn list_states(
 ) -> PossibleStates {
   database.read(request, state => {
     kit = find_kit(state, serial)
+    if kit.is_retired { fail views.refused(:kit_retired) }
     all = States(kit.waiting_days())
     (numbers, next) = wanted.page(kit.settled(), kit.codes.size)
     states = numbers.map(last_code => {

@@ -1,17 +1,18 @@
-// The route that takes in what a kit's display shows.
+// The routes that settle a kit's codes: a reading of its display, and its retirement.
 import error
 import json { Json }
-import server/http { Request, Response, SignedIn }
+import server/http { Request, Response, SignedIn, Staff }
 import server/verbs { Verbs }
 import /src/account { Account, Replacement }
 import /src/ids { Serial }
-import /src/keypad { Display, Reading }
-import /src/kit { Kit, Refusal }
+import /src/keypad { Days, Display, Reading }
+import /src/kit { Kit, LastState }
 import /src/state { database, State }
-import ./views { AccountView, CodeView }
+import ./views { AccountView, CodeView, refused }
 
 pub fn add_routes(edit router: http.Router<Text>) {
   router.write("POST /kits/:serial/readings", record_reading)
+  router.write("POST /kits/:serial/retirement", retire)
 }
 
 fn record_reading(
@@ -21,14 +22,32 @@ fn record_reading(
   reading: Reading,
 ) -> Response {
   database.write(request, caller, (state, _) => {
-    (id, before) = error.found(state.account_with(serial))
-    index = before.index_of(serial)
-    display = verified(state, before.kits[index], reading)
-    var account = before
+    (id, stored) = error.found(state.account_with(serial))
+    index = stored.index_of(serial)
+    display = verified(state, stored.kits[index], reading)
+    var account = stored
     replacement = account.record_reading(index, display) catch refusal { fail refused(refusal) }
     state.accounts.put(id, account)
-    settled = views.settled_codes(state, account.kits[index], after: before.kits[index].settled())
-    http.json_of(200, Outcome(state, id, account, settled, replacement))
+    http.json_of(200, Outcome(state, id, account, stored.kits[index], replacement))
+  })
+}
+
+data Retirement is Json { reading: Reading?, unused_days: Days? }
+
+fn retire(caller: Staff<Text>, request: Request, serial: Serial, body: Retirement) -> Response {
+  database.write(request, caller, (state, _) => {
+    (id, stored) = error.found(state.account_with(serial))
+    index = stored.index_of(serial)
+    last: LastState = match (body.reading, body.unused_days) {
+      (some(reading), none) => :display(verified(state, stored.kits[index], reading))
+      (none, some(days)) => :unused_days(days)
+      else => fail error.bad_request("Send either reading or unused_days.")
+    }
+
+    var account = stored
+    replacement = account.retire(index, last) catch refusal { fail refused(refusal) }
+    state.accounts.put(id, account)
+    http.json_of(200, Outcome(state, id, account, stored.kits[index], replacement))
   })
 }
 
@@ -38,14 +57,6 @@ fn verified(state: State, kit: Kit, reading: Reading) -> Display {
     "The check digits don't match. Read the display again.",
     code: "misread",
   )
-}
-
-fn refused(refusal: Refusal) -> error.Error {
-  match refusal {
-    :stale_reading => error.conflict("A later reading is already recorded.", code: "{refusal}")
-    :impossible_reading =>
-      error.conflict("The issued codes can't lead to that display.", code: "{refusal}")
-  }
 }
 
 data Outcome is Json {
@@ -60,11 +71,12 @@ fn Outcome.new(
   state: State,
   id: Str,
   account: Account,
-  take settled: List<CodeView>,
+  before: Kit,
   replacement: Replacement,
 ) -> Outcome {
+  kit = account.kits[account.index_of(before.serial)]
   Outcome {
-    settled,
+    settled: views.settled_codes(state, kit, after: before.settled()),
     days_replaced: replacement.days,
     replacement: views.code_if_any(state, account, replacement.code),
     to_type: views.waiting_codes(state, account.installed()),

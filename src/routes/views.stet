@@ -1,8 +1,9 @@
 // What the routes send. These types are apart from the stored ones, so that a new stored field
 // isn't sent by accident.
+import error
 import json { Json }
 import /src/account { Account, CodeId }
-import /src/kit { Code, Kit, Reason }
+import /src/kit { Code, Kit, Reason, Refusal }
 import /src/state { State }
 
 pub data CodeView is Json {
@@ -52,11 +53,18 @@ fn count_days(kits: [Kit]) -> DayCounts {
   }
 }
 
-pub data KitView { serial: Text, codes_issued: Int, codes_settled: Int, days: DayCounts }
+pub data KitView {
+  serial: Text,
+  retired: Bool,
+  codes_issued: Int,
+  codes_settled: Int,
+  days: DayCounts,
+}
 
 fn KitView.new(kit: Kit) -> KitView {
   KitView {
     serial: kit.serial,
+    retired: kit.is_retired,
     codes_issued: kit.codes.size,
     codes_settled: kit.settled(),
     days: count_days([kit]),
@@ -96,4 +104,16 @@ pub fn AccountView.new(state: State, id: Str, account: Account) -> AccountView {
       none
     },
   }
+}
+
+pub fn refused(refusal: Refusal) -> error.Error {
+  error.conflict(sentence(refusal), code: "{refusal}")
+}
+
+table sentence(refusal: Refusal) -> error.Sentence {
+  :stale_reading      => "A later reading is already recorded."
+  :impossible_reading => "The issued codes can't lead to that display."
+  :kit_retired        => "That kit is retired."
+  :still_installed    => "Swap that kit out first."
+  :too_many_days      => "That's more days than are waiting on the kit."
 }

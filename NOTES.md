@@ -10,6 +10,8 @@
   hardware is back or destroyed. A stolen kit's days therefore wait for good.
 - **What if a retired kit's display is dead?** Nobody can know what it accepted. The office says how
   many of its waiting days to replace.
+- **What about light that's left on a kit when it breaks?** Days count as used once a kit accepts
+  them, so a swap doesn't carry those over. They still count toward paying it off.
 - **Should days that a fully paid kit skipped get a code?** They don't, since typing that code first
   would skip the unlock. They're counted as covered by the unlock, so the books still balance.
 - **Can a payment be reversed?** Not here, since a code can't be taken back. Money beyond the price
@@ -26,3 +28,17 @@
 5. Once I've paid in full, and no sooner, the kit in my house has a permanent unlock, even if it's
    not the kit that I started with.
 6. A code that I was sent never changes, and nobody outside the office can make one up.
+
+## Other rules
+- Amounts are whole shillings, up to 100,000,000, and a plan has at most 3,650 days.
+- Shillings that don't make up a whole day count toward the next, so a small payment may get no code.
+- The payment that reaches the price gets only the unlock, which covers its days.
+- The unlock obeys the window too, so a kit that's over five codes behind needs earlier ones first.
+- Serials, account ids and receipts are 1 to 40 capital letters, digits or hyphens.
+- A receipt that's sent again with another account or amount is refused.
+- A serial is installed only once. Refurbished hardware needs a new serial and a new secret.
+- A reading that's older than the last one is refused, and the same one again changes nothing.
+- If a reading can't tell which codes were skipped, they're shown as `uncertain`. The number of days
+  that it replaces is still exact.
+- A code's digits are shown only while it's waiting.
+- Any agent may see any account.

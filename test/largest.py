@@ -1,0 +1,100 @@
+#!/usr/bin/env python3
+"""Takes the built server through the longest plan, paid a day at a time and read only at the end."""
+import hmac
+import http.client
+import json
+import os
+import random
+import subprocess
+import time
+
+DAYS = 3650
+TOKEN = "olive-0123456789abcdef"
+
+
+class Kit:
+    """The hardware, as README.md describes it."""
+
+    def __init__(self, serial):
+        self.secret = serial.encode().ljust(64, b".")
+        self.last, self.days, self.is_unlocked = 0, 0, False
+        call("/kits", {"serial": serial, "secret": self.secret.hex()})
+
+    def sign(self, message):
+        mac = hmac.digest(self.secret, message.encode(), "sha256")
+        return f"{int.from_bytes(mac[:8], 'big') % 10**8:08}"
+
+    def enter(self, digits):
+        number, value, high, low = digits.split()
+        if high + low != self.sign(f"code {number} {value}") or not 0 < int(number) - self.last <= 5:
+            return False
+        self.last = int(number)
+        if value == "9999":
+            self.is_unlocked = True
+        else:
+            self.days += int(value)
+        return True
+
+    def reading(self):
+        check = self.sign(f"display {self.last:04} {self.days:04}")
+        return {"last_code": self.last, "total_days": self.days, "check": check}
+
+
+def start():
+    tokens = {"OFFICE_TOKENS": f"olive:{TOKEN}", "AGENT_TOKENS": "amos:amos-0123456789abcdef"}
+    server = subprocess.Popen([os.environ["PROGRAM"]], env=os.environ | tokens, stdout=subprocess.PIPE)
+    assert server.stdout.readline(), "the server didn't start"
+    return server
+
+
+def call(path, body=None):
+    began = time.monotonic()
+    connection = http.client.HTTPConnection("127.0.0.1", int(os.environ["PORT"]), timeout=30)
+    headers = {"authorization": f"Bearer {TOKEN}", "content-type": "application/json"}
+    connection.request("POST" if body else "GET", path, body and json.dumps(body), headers)
+    response = connection.getresponse()
+    reply = json.load(response)
+    connection.close()
+    assert response.status in (200, 201), (path, response.status, reply)
+    if path != "/payments":
+        print(f"{path}: {time.monotonic() - began:.3f} s")
+    return reply
+
+
+def pay_for_day(day):
+    return call("/payments", {"receipt": f"R{day}", "account": "A1", "amount": 10**8})["code"]["digits"]
+
+
+server = start()
+try:
+    first, second = Kit("SK-1"), Kit("SK-2")
+    call("/accounts", {"id": "A1", "kit": "SK-1", "daily_price": 10**8, "days": DAYS})
+    codes = [pay_for_day(day) for day in range(1, DAYS)]
+
+    # Losing about two in five leaves the most ways to explain the reading.
+    chance = random.Random(1)
+    for number, digits in enumerate(codes, 1):
+        if chance.random() < 0.6 or number - first.last == 5:
+            assert first.enter(digits)
+
+    states = call(f"/kits/SK-1/states?from={first.last - 199}&limit=200")["states"]
+    assert first.days in states[-1]["total_days"]
+    outcome = call("/kits/SK-1/readings", first.reading())
+    assert outcome["days_replaced"] == first.last - first.days
+
+    server.kill()
+    server.wait()
+    server = start()
+    assert call(f"/kits/SK-1/codes?from={first.last + 1}")["codes"] == outcome["to_type"]
+    assert all(first.enter(code["digits"]) for code in outcome["to_type"])
+    assert not any(first.enter(digits) for digits in codes)
+    assert first.days == DAYS - 1
+
+    pay_for_day(DAYS)
+    assert second.enter(call("/accounts/A1/swaps", {"kit": "SK-2"})["unlock"]["digits"])
+    assert second.is_unlocked
+    account = call("/kits/SK-1/retirement", {"reading": first.reading()})["account"]
+    assert account["days"]["used"] == DAYS - 1 and account["days_covered_by_unlock"] == 1
+finally:
+    server.kill()
+    server.wait()

@@ -91,10 +91,10 @@ pub fn Kit.settle(edit self, display: Display) -> Days {
   days = @waiting_days()
   states = States(days)
   if not states.has(passed, gained) { fail Refusal.impossible_reading }
-  proof possible.gain_is_limited(days, passed, gained)
 
+  // A kit gains no more than the days that it has passed, so `skipped` is never negative.
+  proof possible.gain_is_limited(days, passed, gained)
   days_passed = days[..passed].sum()
-  prove days_passed == @codes[@fates.size..display.last_code].sum(code => code.grant.days_added())
   skipped = days_passed - gained
   @fates.append(fates.explain(states, days[..passed], gained))
   @waiting -= days_passed

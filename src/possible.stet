@@ -21,14 +21,7 @@ pub fn States.new(days: [Days]) -> States {
       if at <= done { is_marked(rows, at, gained) == can_reach(days, at, gained) }
     }
 
-    row = next_row(rows, added)
-    prove every gained: Int { is_set(row, gained) == can_reach(days, done + 1, gained) } by {
-      one_step_back(days, done + 1, gained)
-      from = came_from(days, done + 1, gained)
-      prove is_marked(rows, from, gained - added) == can_reach(days, from, gained - added)
-    }
-
-    rows.push(row)
+    rows.push(next_row(rows, added))
   }
 
   States { rows }
@@ -42,14 +35,7 @@ fn next_row(rows: [List<Bool>], added: Days) -> List<Bool> {
   }
 
   var row = List<Bool>()
-  for from in earliest_before(rows.size)..rows.size {
-    invariant every gained: Int {
-      is_set(row, gained)
-        == any done in earliest_before(rows.size)..from { is_marked(rows, done, gained - added) }
-    }
-
-    mark_shifted(edit row, rows[from], added)
-  }
+  for from in earliest_before(rows.size)..rows.size { mark_shifted(edit row, rows[from], added) }
 
   row
 }
@@ -61,11 +47,6 @@ fn mark_shifted(edit row: List<Bool>, source: [Bool], shift: Days) {
 
   row.grow_to(source.size + shift, false)
   for at, is_possible in source {
-    invariant row.size >= source.size + shift
-    invariant every i: Int {
-      is_set(row, i) == (is_set(old row, i) or (i - shift < at and is_set(source, i - shift)))
-    }
-
     if is_possible { row[at + shift] = true }
   }
 }

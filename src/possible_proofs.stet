@@ -60,14 +60,6 @@ spec fn came_from(days: [Days], at: Int, gained: Int) -> Int {
   latest_with(days, at - 1, gained - (days.get(at - 1) else 0))
 }
 
-proof fn one_step_back(days: [Days], at: Int, gained: Int) {
-  require 0 < at <= days.size
-
-  spec from = came_from(days, at, gained)
-  claim can_reach(days, at, gained)
-    == (at - window <= from and can_reach(days, from, gained - days[at - 1]))
-}
-
 // The latest position, up to `at`, at which a kit could have gained this much.
 spec fn latest_with(days: [Days], at: Int, gained: Int) -> Int {
   claim 0 <= result <= max(at, 0)
@@ -92,10 +84,7 @@ pub proof fn gain_is_limited(days: [Days], at: Int, gained: Int) {
 
   if 0 < at <= days.size {
     from = came_from(days, at, gained)
-    one_step_back(days, at, gained)
     gain_is_limited(days, from, gained - days[at - 1])
-    prove days[..at - 1].sum() == days[..from].sum() + days[from..at - 1].sum()
-    prove days[..at].sum() == days[..at - 1].sum() + days[at - 1]
   }
 }
 

@@ -14,17 +14,27 @@ pub fn explain(states: States, days: [Days], gained: Int) -> List<Fate> {
   claim result.size == days.size
 
   // For each position, the gains with which the kit may have stopped there on its way.
-  var stops = List.filled(days.size + 1, Set<Int>())
+  var stops = List.filled(days.size + 1, List<Int>())
   var may_be_skipped = List.filled(days.size + 1, false)
-  stops[days.size].add(gained)
-  for at in reverse 1..=days.size {
-    gains_before = stops[at].map(gain => gain - days[at - 1])
-    for from in max(at - window, 0)..at {
-      gains = gains_before.filter(gain => states.has(from, gain))
-      if gains.is_empty() { continue }
-      stops[from].extend(gains)
-      for between in from + 1..at { may_be_skipped[between] = true }
+  stops[days.size].push(gained)
+  for at in reverse 0..days.size {
+    var gains = List<Int>(), is_listed = List.filled(gained + 1, false)
+    for next in at + 1..=min(at + window, days.size) {
+      var may_go_there = false
+      for later_gain in stops[next] {
+        gain = later_gain - days[next - 1]
+        if not states.has(at, gain) { continue }
+        may_go_there = true
+        if not is_listed[gain] { gains.push(gain) }
+        is_listed[gain] = true
+      }
+
+      if may_go_there {
+        for between in at + 1..next { may_be_skipped[between] = true }
+      }
     }
+
+    stops[at] = gains
   }
 
   List.filled_by(

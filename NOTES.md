@@ -36,7 +36,8 @@
 - The unlock obeys the window too, so a kit that's over five codes behind needs earlier ones first.
 - Serials, account ids and receipts are 1 to 40 capital letters, digits or hyphens.
 - A receipt that's sent again with another account or amount is refused.
-- A serial is installed only once. Refurbished hardware needs a new serial and a new secret.
+- A serial is installed only once, and a secret that another kit has is refused. So refurbished
+  hardware needs a new serial and a new secret.
 - A reading that's older than the last one is refused, and the same one again changes nothing.
 - If a reading can't tell which codes were skipped, they're shown as `uncertain`. The number of days
   that it replaces is still exact.

@@ -59,7 +59,8 @@ big-endian, modulo 10^8.
   swaps. No other account has one.
 - No route changes a payment or a secret, and an account's total is the sum of its payments.
 
-**Checked on every change:** an account keeps its plan, kits and codes, and no kit is on two accounts.
+**Checked on every change:** an account keeps its plan, kits and codes, no kit is on two accounts,
+and no two kits have the same secret.
 
 **Only tested:** the digits and check digits, which codes are named as skipped, who may call what,
 repeated receipts, what the routes pass in and send back, races, crashes and the largest plan.

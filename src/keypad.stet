@@ -40,6 +40,10 @@ pub fn Secret.from_hex(hex: Str) -> Secret? {
   if 16 <= key.size <= 64 { Secret { key } } else { none }
 }
 
+// Secrets that give the same codes have the same fingerprint, even if their bytes differ, as when
+// one has an extra zero at its end.
+pub fn Secret.fingerprint(self) -> [u8; 32] { sha256.hmac(@key, "fingerprint").to_send() }
+
 // What the household types. The code's number comes first, so that they can see which is next, and
 // so that a skipped code can never happen to match a later one.
 pub fn Secret.code_digits(self, number: Int, grant: Grant) -> Text {

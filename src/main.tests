@@ -22,12 +22,11 @@ fn agent() -> TestClient { signed_in("amos") }
 // Returns a refusal's status and code, such as "409 serial_taken".
 fn refusal(reply: Reply) -> Text { "{reply.status()} {reply.text_at("error")}" }
 
-fn register(serial: Str) -> Reply {
-  office().post(
-    "/kits",
-    json.object().put("serial", serial).put("secret", codec.hex(secret_of(serial))).finish(),
-  )
+fn register_with(serial: Str, secret: Str) -> Reply {
+  office().post("/kits", json.object().put("serial", serial).put("secret", secret).finish())
 }
+
+fn register(serial: Str) -> Reply { register_with(serial, codec.hex(secret_of(serial))) }
 
 test "a kit is registered once, even across a crash" {
   with_server(() => {
@@ -43,9 +42,23 @@ test "a kit needs a well-formed serial and a long secret" {
   with_server(() => {
     expect register("sk-1").text_at("field") == "serial"
     for secret in ["ab".repeat(15), "ab".repeat(65), "zz".repeat(16)] {
-      body = json.object().put("serial", "SK-1").put("secret", secret).finish()
-      expect office().post("/kits", body).text_at("field") == "secret"
+      expect register_with("SK-1", secret).text_at("field") == "secret"
     }
+  })
+}
+
+test "no two kits have the same secret, however it's written" {
+  with_server(() => {
+    secret = "ab".repeat(16)
+    expect register_with("SK-1", secret).status() == 201
+
+    // HMAC pads its key with zeros, so the last of these gives the same codes too.
+    for same in [secret, secret.upper_ascii(), secret + "00"] {
+      reply = register_with("SK-2", same)
+      expect reply.status() == 409 and reply.text_at("error") == "secret_taken"
+    }
+
+    expect register_with("SK-2", secret + "01").status() == 201
   })
 }
 

@@ -8,7 +8,8 @@ import ./kit { Kit }
 pub data Payment { account: Text, amount: Shillings, code: CodeId? }
 
 pub type State {
-  pub secrets: store.Table<Text, Secret> = store.Table(),  // by the kit's serial
+  // by the kit's serial
+  pub secrets: store.Table<Text, Secret, store.InMemory, SecretIndexes> = store.Table(),
   pub accounts: store.Table<Text, Account, store.InMemory, AccountIndexes> = store.Table(),
   pub payments: store.Table<Text, Payment> = store.Table(),  // by receipt
 }
@@ -16,6 +17,15 @@ pub type State {
 pub State is store.Tables
 
 pub const database = saved_state.Database<State>.new()
+
+// Two kits with one secret would accept each other's codes.
+pub data SecretIndexes { fingerprint: store.Index<[u8; 32]> }
+
+SecretIndexes is store.Indexes<Text, Secret> {
+  fn add_keys(edit self, _serial: Text, secret: Secret) {
+    @fingerprint.add_unique(secret.fingerprint())
+  }
+}
 
 pub data AccountIndexes { serial: store.Index<Text> }
 

@@ -26,6 +26,10 @@ fn register(caller: Staff<Text>, request: Request, new: NewKit) -> Response {
       fail error.conflict("That serial is already registered.", code: "serial_taken")
     }
 
+    if state.secrets.has_conflict(new.serial, secret) {
+      fail error.conflict("Another kit has that secret.", code: "secret_taken")
+    }
+
     state.secrets.insert(new.serial, secret)
     Created(Registered { serial: new.serial }).respond()
   })

@@ -61,7 +61,7 @@ pub fn Secret.code_digits(self, number: Int, grant: Grant) -> Text {
 pub fn Secret.verify(self, reading: Reading) -> Display? {
   Reading { last_code, total_days, check } = reading
   expected = @sign("display {last_code.zero_pad(4)} {total_days.zero_pad(4)}")
-  if check == expected { Display { last_code, total_days } } else { none }
+  if sha256.constant_time_eq(check, expected) { Display { last_code, total_days } } else { none }
 }
 
 // Returns eight digits.

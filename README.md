@@ -50,7 +50,8 @@ big-endian, modulo 10^8.
 ## What's checked, and how
 
 **Proved:**
-- An account's days add up to exactly what it paid for, and each payment's code has the days that it bought.
+- An account's days add up to exactly what it paid for. Each payment's code has the days that it
+  bought, or is the unlock if it reached the price.
 - Only days on settled codes are replaced. A reading settles just the codes that the kit has passed,
   and a kit that follows the rule above never accepts one of those.
 - The states worked out from the waiting codes are exactly those that some order of typing leads to,
@@ -62,7 +63,9 @@ big-endian, modulo 10^8.
 **Checked on every change:** an account keeps its plan, kits and codes, no kit is on two accounts,
 and no two kits have the same secret.
 
-**Only tested:** the digits and check digits, which codes are named as skipped, who may call what,
-repeated receipts, what the routes pass in and send back, races, crashes and the largest plan.
+**Only tested:** the digits and check digits, that the window is five codes, which codes are named as
+skipped, who may call what, repeated receipts, what the routes pass in and send back, races, crashes
+and the largest plan. Random households also type the routes' codes into model kits, and have to end
+up with just the days that they paid for.
 
 **Taken on trust:** that a retired kit is really out of use, and that its last reading or estimate is right.

@@ -350,3 +350,85 @@ test "a kit with a dead display is retired on an estimate, of at most its waitin
     expect outcome.json_at("account.days") == `{"issued":13,"used":7,"waiting":3,"replaced":3}`
   })
 }
+
+// Account A1, as its household sees it. This has only what the routes sent them.
+type Household {
+  kits: List<Hardware> = [Hardware { serial: "SK-1" }],
+  handed_back: Size = 0,  // The oldest kits go back first.
+  messages: List<Text> = [],
+  paid: Int = 0,
+}
+
+type Installment = Int where 1 <= it <= 400
+type Pick = Int where 0 <= it <= 7
+type Event = pays(Installment) | types(Pick) | has_kit_read(Pick) | gets_new_kit | hands_back_kit
+
+fn Household.receive(edit self, reply: Reply, field: Str) {
+  expect reply.status() is 200 | 201
+  if reply.body.contains("\"{field}\":") { @messages.push(reply.text_at("{field}.digits")) }
+}
+
+fn Household.live_through(edit self, event: Event) {
+  match event {
+    :pays(amount) => {
+      @paid += amount
+      @receive(pay("R{@paid}", amount), "code")
+    }
+    :types(age) => {
+      digits = @messages.get(@messages.size - 1 - age) else return
+      for edit kit in @kits[@handed_back..] { _ = kit.enter(digits) }
+    }
+    :has_kit_read(pick) => {
+      kept = @kits[@handed_back..]
+      @receive(report(kept[pick % kept.size]), "replacement")
+    }
+    :gets_new_kit => {
+      serial = "NEW-{@kits.size}"
+      expect register(serial).status() == 201
+      @receive(swap_to(serial), "unlock")
+      @kits.push(Hardware { serial })
+    }
+    :hands_back_kit => if @handed_back < @kits.size - 1 {
+      @receive(retire(@kits[@handed_back]), "replacement")
+      @handed_back += 1
+    }
+  }
+}
+
+// The kits as they'd be if every message were typed, oldest first, into each one that's still here.
+fn Household.after_typing_everything(self) -> List<Hardware> {
+  var kits = @kits
+  for edit kit in kits[@handed_back..] {
+    for digits in @messages { _ = kit.enter(digits) }
+  }
+
+  kits
+}
+
+test "whatever a household does, it gets what it paid for and no more" (events: List<Event>) {
+  with_account(() => {
+    var home = Household {}
+
+    // More codes than the window holds, so that there's something to skip from the start.
+    for amount in [50, 100, 50, 150, 100, 50, 200] { home.live_through(:pays(amount)) }
+    for event in events {
+      home.live_through(event)
+      kits = home.after_typing_everything()
+      expect kits.sum(kit => kit.total_days) <= home.paid / 50
+      expect kits.any(kit => kit.is_unlocked) == (home.paid >= 1500)
+    }
+
+    while home.handed_back < home.kits.size - 1 { home.live_through(:hands_back_kit) }
+    home.live_through(:has_kit_read(0))
+    kits = home.after_typing_everything()
+    if home.paid >= 1500 {
+      expect kits.last()?.is_unlocked == true
+    } else {
+      expect kits.sum(kit => kit.total_days) == home.paid / 50
+    }
+
+    expect shown("days.used") == home.kits.sum(kit => kit.total_days)
+    expect shown("days.used") + shown("days.waiting") + shown("days_covered_by_unlock")
+      == min(home.paid / 50, 30)
+  })
+}

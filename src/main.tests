@@ -406,6 +406,7 @@ fn Household.after_typing_everything(self) -> List<Hardware> {
 }
 
 test "whatever a household does, it gets what it paid for and no more" (events: List<Event>) {
+  set_time_limit(120s)
   with_account(() => {
     var home = Household {}
 

@@ -54,6 +54,8 @@ pub fn Account.is_paid_off(self) -> Bool { @paid >= @plan.price() }
 // count toward the next.
 pub fn Account.pay(edit self, amount: Shillings) -> CodeId? {
   claim @paid == old @paid + amount and @plan == old @plan
+  claim @kits.size == old @kits.size and every at, kit in old @kits { @leaves_alone(at, kit) }
+  claim if result is none { @kits == old @kits }
   claim (result is none) == (@plan.days_for(@paid) == @plan.days_for(old @paid))
   claim if result is not none {
     @has_issued(old self, result, Code {
@@ -85,8 +87,16 @@ pub fn Account.record_reading(edit self, index: Size, display: Display) -> Repla
   require index < @kits.size
   claim succeeds == (old @kits[index]).could_show(display)
   claim if fails { identical(self, old self) }
-  claim @paid == old @paid
+  claim @paid == old @paid and @plan == old @plan
+  claim @changes_only(old self, index)
   claim if succeeds { @has_replaced(old self, index, result) }
+
+  // The kit ends up as its display shows.
+  claim if succeeds {
+    @kits[index].settled() == display.last_code
+      and @kits[index].used == display.total_days
+      and not @kits[index].is_retired
+  }
 
   skipped = @kits[index].settle(display)
   is_paid_off = @paid >= @plan.price()
@@ -96,7 +106,10 @@ pub fn Account.record_reading(edit self, index: Size, display: Display) -> Repla
 // Puts new hardware in the house. The old kit's days stay waiting, since it may still accept them.
 pub fn Account.swap(edit self, serial: Str) {
   claim @installed().serial == serial and @kits[..@kits.size - 1] == old @kits
-  claim @paid == old @paid
+  claim @paid == old @paid and @plan == old @plan
+  claim @installed().fates.is_empty()
+  claim @installed().codes
+    == if @is_paid_off() { [Code { grant: :unlock, reason: :swap }] } else { [] }
 
   var kit = Kit(serial)
   if @is_paid_off() { kit.issue(Code { grant: :unlock, reason: :swap }) }
@@ -107,11 +120,17 @@ pub fn Account.swap(edit self, serial: Str) {
 // that it never got.
 pub fn Account.retire(edit self, index: Size, last: LastState) -> Replacement {
   require index < @kits.size
+  claim succeeds == (index < old @kits.size - 1 and (old @kits[index]).could_end_as(last))
   claim if fails { identical(self, old self) }
-  claim @paid == old @paid
+  claim @paid == old @paid and @plan == old @plan
+  claim @changes_only(old self, index)
   claim if succeeds {
     @kits[index].is_retired and @has_replaced(old self, index, result)
   }
+
+  // The kit ends up as its display shows. If that's dead, the estimate is what's replaced.
+  claim if succeeds and last is :display(display) { @kits[index].used == display.total_days }
+  claim if succeeds and last is :unused_days(unused) { result.days == unused }
 
   if index == @kits.size - 1 { fail Refusal.still_installed }
   unused = @kits[index].retire(last)
@@ -156,4 +175,26 @@ spec fn Account.has_replaced(self, before: Account, index: Size, made: Replaceme
     } else {
       made.code is none and @installed().codes == before.installed().codes
     }
+}
+
+// Whether the kit at `at` is as it `was`, but for any new codes if it's the one in the house.
+spec fn Account.leaves_alone(self, at: Int, was: Kit) -> Bool {
+  kit = @kits.get(at) else return false
+  if at < @kits.size - 1 { return kit == was }
+  kit.serial == was.serial
+    and kit.fates == was.fates
+    and kit.used == was.used
+    and kit.replaced == was.replaced
+}
+
+// Whether no kit has been added, none but the one at `index` has been settled any further, and none
+// but the one in the house has new codes.
+spec fn Account.changes_only(self, before: Account, index: Int) -> Bool {
+  @kits.size == before.kits.size and every at, was in before.kits {
+    if at == index {
+      @kits[at].serial == was.serial and (at == @kits.size - 1 or @kits[at].codes == was.codes)
+    } else {
+      @leaves_alone(at, was)
+    }
+  }
 }

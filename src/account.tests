@@ -70,3 +70,16 @@ test "the unlock covers days that a paid-off kit skipped, and stays its last cod
   expect account.reads(3, 3) == 0
   expect account.installed().fates == [:skipped, :accepted, :accepted]
 }
+
+test "any estimate up to the waiting days is replaced, and leaves the other kits alone" {
+  estimate = each(0..=10)
+  var account = account_after([350, 150])
+  account.swap("SK-2")
+  _ = account.pay(100)
+  account.swap("SK-3")
+  bystander = copy account.kits[1]
+  expect account.retire(0, :unused_days(11)) fails :too_many_days
+  expect account.retire(0, :unused_days(estimate)).days == estimate
+  expect account.books() == (10 - estimate, 0, estimate)
+  expect account.kits[1] == bystander and account.installed().waiting == estimate
+}

@@ -71,6 +71,13 @@ pub spec fn Kit.could_show(self, display: Display) -> Bool {
     )
 }
 
+pub spec fn Kit.could_end_as(self, last: LastState) -> Bool {
+  match last {
+    :display(display) => @could_show(display)
+    :unused_days(unused) => not @is_retired and unused <= @waiting
+  }
+}
+
 // Settles the codes that the kit has passed, and returns the days on those that it skipped. The kit
 // may have moved on since it was read, but it never goes back.
 pub fn Kit.settle(edit self, display: Display) -> Days {
@@ -105,6 +112,7 @@ pub fn Kit.settle(edit self, display: Display) -> Days {
 
 // Settles every code, and returns the days on them that the kit never got.
 pub fn Kit.retire(edit self, last: LastState) -> Days {
+  claim succeeds == (old self).could_end_as(last)
   claim if fails { identical(self, old self) }
   claim @codes == old @codes and @serial == old @serial
   claim if succeeds {
@@ -113,9 +121,8 @@ pub fn Kit.retire(edit self, last: LastState) -> Days {
       and @used + @waiting + result == old @used + old @waiting
   }
 
-  claim if last is :display(display) {
-    succeeds == (old self).could_show(display) and (fails or @used == display.total_days)
-  }
+  claim if succeeds and last is :display(display) { @used == display.total_days }
+  claim if succeeds and last is :unused_days(unused) { result == unused }
 
   if @is_retired { fail Refusal.kit_retired }
   match last {

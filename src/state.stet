@@ -59,7 +59,17 @@ pub State is saved_state.Stored {
       new_account is some(now) and keeps_promises(was, now)
     })
 
-    tx.guard_rule("an account keeps its plan, its kits and their codes", codes_stay)
+    kept_codes = tx.keeps_rule("an account keeps its plan, its kits and their codes", codes_stay)
+    proved require kept_codes
+
+    // Otherwise the same days could be replaced twice.
+    fates_stay = accounts.all_changes(before.accounts, (_, old_account, new_account) => {
+      was = old_account else return true
+      new_account is some(now) and keeps_outcomes(was, now)
+    })
+
+    kept_fates = tx.keeps_rule("what's settled stays settled", fates_stay)
+    proved require kept_fates
 
     payments_stay = payments.all_old_rows(before.payments, _ => false)
     kept_payments = tx.keeps_rule("a payment never changes", payments_stay)
@@ -84,4 +94,17 @@ fn keeps_promises(was: Account, now: Account) -> Bool {
     now.kits[at].serial == kit.serial
       and now.kits[at].codes.first_items(kit.codes.size) == kit.codes
   }
+}
+
+fn keeps_outcomes(was: Account, now: Account) -> Bool {
+  now.kits.size >= was.kits.size and every at, kit in was.kits { keeps_outcome(kit, now.kits[at]) }
+}
+
+// A kit's used and replaced days add up to those on its settled codes. So if neither goes down, no
+// day moves from one to the other, and none is replaced unless a code is newly settled.
+fn keeps_outcome(was: Kit, now: Kit) -> Bool {
+  if was.is_retired { return now == was }
+  now.fates.first_items(was.fates.size) == was.fates
+    and now.used >= was.used
+    and now.replaced >= was.replaced
 }

@@ -1,6 +1,7 @@
 // Each test breaks a rule in `State.rules` on purpose. The routes never do, so nothing else would
 // notice if a rule were weakened.
 import ./account { Plan }
+import ./keypad { Days, Display }
 
 const plan = Plan { daily_price: 50, days: 30 }
 
@@ -16,14 +17,15 @@ fn sample_state() -> State {
   state
 }
 
-// Returns the name of the rule that this edit of the sample breaks.
-fn broken_by(make_edit: fn(edit State)) -> Text? {
-  before = sample_state()
+// Returns the name of the rule that this edit breaks.
+fn broken_from(before: State, make_edit: fn(edit State)) -> Text? {
   var after = copy before, tx = saved_state.fake_tx("olive", Moment.epoch())
   make_edit(edit after)
   saved_state.run_rules(before, after, edit tx)
   tx.broken_rule.map(rule => "{rule.text()}")
 }
+
+fn broken_by(make_edit: fn(edit State)) -> Text? { broken_from(sample_state(), make_edit) }
 
 test "a kit's secret never changes" {
   rule = "a kit's secret never changes"
@@ -46,6 +48,54 @@ test "an account keeps its plan, its kits and their codes" {
   expect broken_by(state => rewrite(edit state, Account(plan, "SK-2"), [100])) == rule
   expect broken_by(state => rewrite(edit state, Account(longer, "SK-1"), [100])) == rule
   expect broken_by(state => state.accounts.remove("A1")) == rule
+}
+
+type Settling = reads(last_code: Size, total_days: Days) | retires(unused_days: Days)
+
+// An account whose first kit got four codes of one day each, and was swapped out. It's paid off, so
+// it has the same codes however they're settled.
+fn settled_by(steps: [Settling]) -> Account {
+  var account = Account(plan, "SK-1")
+  for amount in [50, 50, 50, 50, 1300] { _ = account.pay(amount) }
+  account.swap("SK-2")
+  for step in steps {
+    _ = match step {
+      :reads(last_code, total_days) => account.record_reading(0, Display { last_code, total_days })
+      :retires(unused_days) => account.retire(0, :unused_days(unused_days))
+    }
+  }
+
+  account
+}
+
+fn may_resettle(was: [Settling], now: [Settling]) -> Bool {
+  var before = State {}
+  before.accounts.insert("A1", settled_by(was))
+  after = settled_by(now)
+  broken = broken_from(before, state => state.accounts.put("A1", after))
+  expect broken is none or broken == "what's settled stays settled"
+  broken is none
+}
+
+test may_resettle {
+  [], [:reads(2, 1)]                           => true
+  [:reads(2, 1)], [:reads(2, 1), :reads(4, 3)] => true
+  [:reads(2, 1)], [:reads(2, 1), :retires(1)]  => true
+
+  // A settled code goes back to waiting, even if it's only the unlock, which has no days.
+  [:reads(2, 1)], []                           => false
+  [:reads(5, 4)], [:reads(4, 4)]               => false
+
+  // A fate changes, though the days don't.
+  [:reads(1, 1), :reads(3, 2)], [:reads(3, 2)] => false
+
+  // The fates are all the same, but a used day is replaced, or a replaced one is used.
+  [:reads(4, 3)], [:reads(4, 2)]               => false
+  [:reads(4, 2)], [:reads(4, 3)]               => false
+
+  // A retired kit comes back, or gets another estimate.
+  [:reads(5, 4), :retires(0)], [:reads(5, 4)]  => false
+  [:retires(1)], [:retires(2)]                 => false
 }
 
 test "a payment never changes" {

@@ -2,8 +2,8 @@
 import server/saved_state { Tx }
 import server/store
 import ./account { Account, CodeId, Shillings }
-import ./keypad { Secret }
-import ./kit { Kit }
+import ./keypad { Grant, Secret }
+import ./kit { Code, Kit }
 
 pub data Payment { account: Text, amount: Shillings, code: CodeId? }
 
@@ -86,6 +86,18 @@ pub State is saved_state.Stored {
 
     kept_totals = tx.keeps_rule("an account has paid the sum of its payments", paid_adds_up)
     proved require kept_totals
+
+    // Neither the payment nor the code changes afterward, so this holds for good.
+    codes_match = payments.all_changes(before.payments, (_, old_payment, new_payment) => {
+      if old_payment is not none { return true }
+      payment = new_payment else return true
+      before.accounts.get(payment.account) is some(was)
+        and accounts.get(payment.account) is some(now)
+        and names_its_code(payment, was, now)
+    })
+
+    kept_matches = tx.keeps_rule("a payment names the code that it bought", codes_match)
+    proved require kept_matches
   }
 }
 
@@ -107,4 +119,20 @@ fn keeps_outcome(was: Kit, now: Kit) -> Bool {
   now.fates.first_items(was.fates.size) == was.fates
     and now.used >= was.used
     and now.replaced >= was.replaced
+}
+
+// The code has to be new, and this has to be the account's only payment in the change. So no two
+// receipts name the same code.
+fn names_its_code(payment: Payment, was: Account, now: Account) -> Bool {
+  if now.paid != was.paid + payment.amount { return false }
+  days_before = was.paid / was.plan.daily_price
+  days_now = now.paid / was.plan.daily_price
+  if days_before >= was.plan.days or days_now == days_before { return payment.code is none }
+
+  grant: Grant = if days_now >= was.plan.days { :unlock } else { :days(days_now - days_before) }
+  id = payment.code else return false
+  id.kit == was.kits.size - 1
+    and id.number == was.kits[id.kit].codes.size + 1
+    and now.kits.get(id.kit) is some(kit)
+    and kit.codes.get(id.number - 1) == Code { grant, reason: :payment }
 }

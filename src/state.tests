@@ -103,14 +103,47 @@ test "a payment never changes" {
   expect broken_by(state => state.payments.put("R1", without_code)) == "a payment never changes"
 }
 
-fn pay(edit state: State, received: Shillings, credited: Shillings) {
-  state.payments.insert("R2", Payment { account: "A1", amount: received, code: none })
-  rewrite(edit state, Account(plan, "SK-1"), [100, credited])
+fn code(number: Size, kit: Size = 0) -> CodeId { CodeId { kit, number } }
+
+// Credits the sample's account with these amounts, and saves these payments for it.
+fn pay(edit state: State, credited: [Int], received: [(Shillings, CodeId?)]) {
+  rewrite(edit state, Account(plan, "SK-1"), [100] + credited)
+  for index, (amount, bought) in received {
+    state.payments.insert("NEW-{index}", Payment { account: "A1", amount, code: bought })
+  }
+}
+
+fn may_pay(credited: [Int], received: [(Shillings, CodeId?)]) -> Bool {
+  broken = broken_by(state => pay(edit state, credited, received))
+  expect broken is none or broken == "a payment names the code that it bought"
+  broken is none
+}
+
+test may_pay {
+  [100], [(100, code(2))]                      => true
+  [49], [(49, none)]                           => true
+  [1400], [(1400, code(2))]                    => true
+
+  // It names no code, another payment's code for as many days, or one that doesn't exist.
+  [100], [(100, none)]                         => false
+  [1400], [(1400, none)]                       => false
+  [100], [(100, code(1))]                      => false
+  [49], [(49, code(1))]                        => false
+  [100], [(100, code(3))]                      => false
+  [100], [(100, code(2, kit: 1))]              => false
+
+  // Its code has only some of its days, or isn't the unlock that it paid for.
+  [50, 50], [(100, code(2))]                   => false
+  [1350, 50], [(1400, code(2))]                => false
+
+  // Two receipts name one code.
+  [100, 100], [(100, code(2)), (100, code(2))] => false
 }
 
 test "an account has paid the sum of its payments" {
   rule = "an account has paid the sum of its payments"
-  expect broken_by(state => pay(edit state, 50, 50)) is none
-  expect broken_by(state => pay(edit state, 50, 51)) == rule
-  expect broken_by(state => pay(edit state, 50, 49)) == rule
+  expect broken_by(state => pay(edit state, [50], [(50, code(2))])) is none
+  expect broken_by(state => pay(edit state, [51], [(50, code(2))])) == rule
+  expect broken_by(state => pay(edit state, [49], [(50, none)])) == rule
+  expect broken_by(state => pay(edit state, [50], [])) == rule
 }

@@ -41,5 +41,7 @@
 - A reading that's older than the last one is refused, and the same one again changes nothing.
 - If a reading can't tell which codes were skipped, they're shown as `uncertain`. The number of days
   that it replaces is still exact.
-- A code's digits are shown only while it's waiting.
+- A code's digits are shown only while it's waiting, so a reply with digits is never replayed.
+  Payments and readings ignore an `idempotency-key` header, since they're safe to repeat. A swap or
+  a retirement that repeats one gets 409 `already_done`.
 - Any agent may see any account.

@@ -351,6 +351,53 @@ test "a kit with a dead display is retired on an estimate, of at most its waitin
   })
 }
 
+test "a repeated receipt names the same code once it's settled, but has no digits" {
+  with_account(() => {
+    kit = kit_that_skipped_a_week()
+    expect report(kit).status() == 200
+    _ = swap_to("SK-2")
+    expect pay("B2", 250).text_at("code.digits").starts_with("0003 0005 ")
+    expect retire_dead("SK-1", 12).status() == 200
+    for i, (amount, status) in [(350, "skipped"), (150, "accepted"), (250, "uncertain")] {
+      again = pay("B{i}", amount)
+      expect again.status() == 200 and again.text_at("code.status") == status
+      expect again.text_at("code.kit") == "SK-1" and again.int_at("code.number") == i + 1
+      expect not again.contains("digits")
+    }
+
+    expect shown("shillings.paid") == 750
+  })
+}
+
+// Sends this the same way each time, as a client does that retries.
+fn post_with_key(path: Str, body: Str) -> Reply {
+  office().with_header("idempotency-key", "key{path.replace("/", "-")}").post(path, body)
+}
+
+test "a request that repeats an idempotency key doesn't get a settled code's digits" {
+  with_account(() => {
+    kit = kit_that_skipped_a_week()
+    payment = ("/payments", `{"receipt":"R1","account":"A1","amount":750}`)
+    reading = ("/kits/SK-1/readings", kit.reading()[..])
+    swap = ("/accounts/A1/swaps", `{"kit":"SK-2"}`)
+    retirement = ("/kits/SK-1/retirement", `{"unused_days":0}`)
+    for (path, body) in [payment, reading, swap] {
+      expect post_with_key(path, body).contains("digits")
+    }
+
+    var new_kit = Hardware { serial: "SK-2" }
+    expect new_kit.enter(post_with_key(retirement.0, retirement.1).text_at("to_type.0.digits"))
+    expect report(new_kit).status() == 200
+
+    paid_again = post_with_key(payment.0, payment.1)
+    expect paid_again.int_at("code.number") == 4 and not paid_again.contains("digits")
+    expect refusal(post_with_key(reading.0, reading.1)) == "409 kit_retired"
+    for (path, body) in [swap, retirement] {
+      expect refusal(post_with_key(path, body)) == "409 already_done"
+    }
+  })
+}
+
 // Account A1, as its household sees it. This has only what the routes sent them.
 type Household {
   kits: List<Hardware> = [Hardware { serial: "SK-1" }],

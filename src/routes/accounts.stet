@@ -32,7 +32,8 @@ fn open(caller: Staff<Text>, request: Request, new: NewAccount) -> Response {
 data Swap is Json { kit: Serial }
 
 fn swap_kit(caller: Staff<Text>, request: Request, id: AccountId, new: Swap) -> Response {
-  database.write(request, caller, (state, _) => {
+  database.write(request, caller, (state, tx) => {
+    tx.mark_response_secret()  // Its unlock may be settled by the time that it's repeated.
     var account = error.found(state.accounts.get(id))
     check_in_stock(state, new.kit)
     account.swap(new.kit)

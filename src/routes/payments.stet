@@ -2,6 +2,7 @@
 import error
 import json { Json }
 import server/http { Request, Response, Staff }
+import server/rules
 import server/verbs { Verbs }
 import /src/account { Shillings }
 import /src/ids { AccountId, Receipt }
@@ -13,9 +14,10 @@ pub fn add_routes(edit router: http.Router<Text>) { router.write("POST /payments
 data NewPayment is Json { receipt: Receipt, account: AccountId, amount: Shillings }
 data Paid is Json { code: CodeView?, account: AccountView }
 
-// Mobile money may report a payment again at any time, so its receipt is kept for good.
+// Mobile money may report a payment again at any time, so its receipt is kept for good. An
+// idempotency key is ignored, since the stored reply could have the digits of a settled code.
 fn pay(caller: Staff<Text>, request: Request, new: NewPayment) -> Response {
-  database.write(request, caller, (state, _) => {
+  database.write(request, rules.staff(caller).ignore_idempotency_key(), (state, _) => {
     if state.payments.get(new.receipt) is some(earlier) {
       if earlier.account != new.account or earlier.amount != new.amount {
         fail error.conflict("That receipt was for another payment.", code: "receipt_reused")

@@ -2,6 +2,7 @@
 import error
 import json { Json }
 import server/http { Request, Response, SignedIn, Staff }
+import server/rules
 import server/verbs { Verbs }
 import /src/account { Account, Replacement }
 import /src/ids { Serial }
@@ -15,13 +16,14 @@ pub fn add_routes(edit router: http.Router<Text>) {
   router.write("POST /kits/:serial/retirement", retire)
 }
 
+// A reading is safe to repeat, so it ignores an idempotency key, as a payment does.
 fn record_reading(
   caller: SignedIn<Text>,
   request: Request,
   serial: Serial,
   reading: Reading,
 ) -> Response {
-  database.write(request, caller, (state, _) => {
+  database.write(request, rules.caller(caller).ignore_idempotency_key(), (state, _) => {
     (id, stored) = error.found(state.account_with(serial))
     index = stored.index_of(serial)
     display = verified(state, stored.kits[index], reading)
@@ -35,7 +37,8 @@ fn record_reading(
 data Retirement is Json { reading: Reading?, unused_days: Days? }
 
 fn retire(caller: Staff<Text>, request: Request, serial: Serial, body: Retirement) -> Response {
-  database.write(request, caller, (state, _) => {
+  database.write(request, caller, (state, tx) => {
+    tx.mark_response_secret()  // Its codes may be settled by the time that it's repeated.
     (id, stored) = error.found(state.account_with(serial))
     index = stored.index_of(serial)
     last: LastState = match (body.reading, body.unused_days) {

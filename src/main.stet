@@ -8,6 +8,7 @@ import server/config
 import server/http
 import server/saved_state
 import ./access
+import ./household  // Only its proofs.
 import ./routes/accounts
 import ./routes/kits
 import ./routes/payments

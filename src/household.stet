@@ -1,0 +1,104 @@
+// A household's real kits beside the service's account of them, through any history of payments,
+// typing, readings, swaps and retirements. The server never calls this. It's here to be proved.
+part household_proofs
+
+import ./account { Account, Plan, Shillings }
+import ./keypad { Days, Display }
+import ./kit { Code, Kit, LastState }
+import ./possible { can_reach }
+
+// What's in a real kit's memory.
+pub data Memory { last_code: Size, total_days: Size, is_unlocked: Bool }
+
+// `history` has every state that the kit has been in, and `reported` is the index of the latest one
+// that the service has heard of.
+pub data RealKit { history: List<Memory>, reported: Size } where reported < history.size
+
+fn RealKit.new() -> RealKit {
+  RealKit { history: [Memory { last_code: 0, total_days: 0, is_unlocked: false }], reported: 0 }
+}
+
+pub fn RealKit.now(self) -> Memory { @history[@history.size - 1] }
+
+// The firmware, as README.md describes it. It shares no rule or constant with the service.
+fn RealKit.enter(edit self, number: Size, code: Code) {
+  var memory = @now()
+  if number <= memory.last_code or number > memory.last_code + 5 { return }
+  memory.last_code = number
+  match code.grant {
+    :days(days) => memory.total_days += days
+    :unlock => memory.is_unlocked = true
+  }
+
+  @history.push(memory)
+}
+
+fn Memory.display(self) -> Display { Display { last_code: @last_code, total_days: @total_days } }
+
+// Every method has to keep these claims, so they hold after any history.
+pub type Household { pub readonly account: Account, pub readonly kits: List<RealKit> }
+  claim @kits.size == @account.kits.size
+  claim every at in 0..@kits.size { is_tracked(@kits[at], @account.kits[at]) }
+
+pub fn Household.new(plan: Plan, serial: Str) -> Household {
+  Household { account: Account(plan, serial), kits: [RealKit()] }
+}
+
+pub fn Household.pays(edit self, amount: Shillings) { _ = @account.pay(amount) }
+
+pub fn Household.gets_new_kit(edit self, serial: Str) {
+  @account.swap(serial)
+  @kits.push(RealKit())
+}
+
+// Types any code that has been issued into its kit, even one that's settled or was typed before.
+pub fn Household.types(edit self, index: Size, number: Size) {
+  require index < @kits.size and not @account.kits[index].is_retired
+  require 1 <= number <= @account.kits[index].codes.size
+
+  @kits[index].enter(number, @account.kits[index].codes[number - 1])
+}
+
+// An agent reports what the kit showed at any `moment` of its history, however long ago.
+pub fn Household.has_kit_read(edit self, index: Size, moment: Size) {
+  require index < @kits.size and not @account.kits[index].is_retired
+  require moment < @kits[index].history.size
+
+  // A true display is believed, unless a later one already has been.
+  claim succeeds == (moment >= old @kits[index].reported)
+
+  proof history_is_believed(@kits[index], @account.kits[index], moment)
+  _ = @account.record_reading(index, @kits[index].history[moment].display())
+  @kits[index].reported = moment
+}
+
+// The office retires an old kit, with its final display or the right estimate.
+pub fn Household.hands_back(edit self, index: Size, is_display_dead: Bool) {
+  require index < @kits.size - 1 and not @account.kits[index].is_retired
+  claim succeeds
+
+  proof history_is_believed(@kits[index], @account.kits[index], @kits[index].history.size - 1)
+  (memory, record) = (@kits[index].now(), @account.kits[index])
+  last: LastState = if is_display_dead {
+    :unused_days(record.used + record.waiting - memory.total_days)
+  } else {
+    :display(memory.display())
+  }
+
+  _ = @account.retire(index, last)
+}
+
+// No household ever has more days than it has paid for, or an unlock before it has paid in full.
+pub proof fn nothing_is_free(home: Household) {
+  spec plan = home.account.plan
+  claim home.kits.sum(kit => kit.now().total_days) * plan.daily_price <= home.account.paid
+  claim every kit in home.kits {
+    if kit.now().is_unlocked { home.account.paid >= plan.daily_price * plan.days }
+  }
+
+  prove every at in 0..home.kits.size {
+    home.kits[at].now().total_days <= home.account.kits[at].used + home.account.kits[at].waiting
+  } by {
+    days_are_on_the_books(home.kits[at], home.account.kits[at])
+  }
+}

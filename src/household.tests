@@ -1,0 +1,51 @@
+// The proofs only cover calls that return. These tests show that real histories get that far.
+
+fn new_home() -> Household { Household(Plan { daily_price: 50, days: 30 }, "SK-1") }
+
+test "a reading that arrives late is believed, and so is the next one" {
+  var home = new_home()
+  for amount in [350, 150, 250, 50] { home.pays(amount) }
+  for number in [2, 1, 4] { home.types(0, number) }
+  home.has_kit_read(0, 1)
+  home.types(0, 5)
+  home.has_kit_read(0, 3)
+  expect home.has_kit_read(0, 2) fails :stale_reading
+  expect home.kits[0].now().total_days == 11 and home.account.kits[0].replaced == 12
+}
+
+type Pick = Int where 0 <= it <= 7
+type Installment = Int where 1 <= it <= 400
+
+type Event =
+  | pays(Installment)
+  | types(kit: Pick, age: Pick)
+  | has_kit_read(kit: Pick, age: Pick)
+  | gets_new_kit
+  | hands_back(kit: Pick, is_display_dead: Bool)
+
+fn Household.live_through(edit self, event: Event) {
+  in_use = List.filled_by(@kits.size, at => at).filter(at => not @account.kits[at].is_retired)
+  match event {
+    :pays(amount) => @pays(amount)
+    :types(pick, age) => {
+      index = in_use[pick % in_use.size]
+      number = @account.kits[index].codes.size - age
+      if number >= 1 { @types(index, number) }
+    }
+    :has_kit_read(pick, age) => {
+      index = in_use[pick % in_use.size]
+      @has_kit_read(index, max(@kits[index].history.size - 1 - age, @kits[index].reported))
+    }
+    :gets_new_kit => @gets_new_kit("NEW-{@kits.size}")
+    :hands_back(pick, is_display_dead) => if in_use.size > 1 {
+      @hands_back(in_use[pick % (in_use.size - 1)], is_display_dead)
+    }
+  }
+}
+
+test "any history runs to its end" (events: List<Event>) {
+  var home = new_home()
+  for amount in [50, 100, 50, 150, 100, 50, 200] { home.pays(amount) }
+  for event in events { home.live_through(event) }
+  expect home.kits.sum(kit => kit.now().total_days) <= home.account.paid / 50
+}

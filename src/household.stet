@@ -102,3 +102,38 @@ pub proof fn nothing_is_free(home: Household) {
     days_are_on_the_books(home.kits[at], home.account.kits[at])
   }
 }
+
+// Whatever went before, one visit makes it all good once the old kits are back. The agent reads the
+// kit in the house, and types its waiting codes in order.
+pub fn Household.catches_up(edit self) {
+  require every at in 0..@kits.size - 1 { @account.kits[at].is_retired }
+  claim succeeds and @account.paid == old @account.paid
+  claim if @account.paid >= @account.plan.daily_price * @account.plan.days {
+    @kits[@kits.size - 1].now().is_unlocked
+  } else {
+    @kits.sum(kit => kit.now().total_days) == @account.paid / @account.plan.daily_price
+  }
+
+  index = @kits.size - 1
+  @has_kit_read(index, @kits[index].history.size - 1)
+  @kits[index].enter_waiting_codes(@account.kits[index])
+  prove every at in 0..@kits.size {
+    @kits[at].now().total_days == @account.kits[at].used + @account.kits[at].waiting
+  }
+}
+
+fn RealKit.enter_waiting_codes(edit self, record: Kit) {
+  proved require is_tracked(self, record) and not record.is_retired
+  proved require @reported == @history.size - 1
+  claim is_tracked(self, record)
+  claim @now().total_days == record.used + record.waiting
+  claim if record.ends_with_unlock() { @now().is_unlocked }
+
+  for done in record.settled()..record.codes.size {
+    invariant is_tracked(self, record) and @now().last_code == done
+    invariant @now().total_days
+      == record.used + record.codes[record.settled()..done].sum(code => code.grant.days_added())
+
+    @enter(done + 1, record.codes[done])
+  }
+}

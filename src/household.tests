@@ -48,4 +48,12 @@ test "any history runs to its end" (events: List<Event>) {
   for amount in [50, 100, 50, 150, 100, 50, 200] { home.pays(amount) }
   for event in events { home.live_through(event) }
   expect home.kits.sum(kit => kit.now().total_days) <= home.account.paid / 50
+
+  for _ in 1..home.kits.size { home.live_through(:hands_back(0, false)) }
+  home.catches_up()
+  if home.account.paid >= 1500 {
+    expect home.kits[home.kits.size - 1].now().is_unlocked
+  } else {
+    expect home.kits.sum(kit => kit.now().total_days) == home.account.paid / 50
+  }
 }

@@ -11,35 +11,41 @@ import ./views { AccountView }
 pub fn add_routes(edit router: http.Router<Text>) {
   router.write("POST /accounts", open)
   router.read("GET /accounts/:id", show)
-  router.write("POST /accounts/:id/swaps", swap_kit)
+  router.write("POST /accounts/:id/swaps", swap)
 }
 
-data NewAccount is Json { id: AccountId, kit: Serial, daily_price: Shillings, days: PlanDays }
+pub data NewAccount is Json { id: AccountId, kit: Serial, daily_price: Shillings, days: PlanDays }
 
 fn open(caller: Staff<Text>, request: Request, new: NewAccount) -> Response {
-  database.write(request, caller, (state, _) => {
-    if state.accounts.has(new.id) {
-      fail error.conflict("That account already exists.", code: "id_taken")
-    }
+  database.write(request, caller, (state, _) => Created(open_account(edit state, new)).respond())
+}
 
-    check_in_stock(state, new.kit)
-    account = Account(Plan { daily_price: new.daily_price, days: new.days }, new.kit)
-    state.accounts.insert(new.id, account)
-    Created(AccountView(state, new.id, account)).respond()
-  })
+pub fn open_account(edit state: State, new: NewAccount) -> AccountView {
+  if state.accounts.has(new.id) {
+    fail error.conflict("That account already exists.", code: "id_taken")
+  }
+
+  check_in_stock(state, new.kit)
+  account = Account(Plan { daily_price: new.daily_price, days: new.days }, new.kit)
+  state.accounts.insert(new.id, account)
+  AccountView(state, new.id, account)
 }
 
 data Swap is Json { kit: Serial }
 
-fn swap_kit(caller: Staff<Text>, request: Request, id: AccountId, new: Swap) -> Response {
+fn swap(caller: Staff<Text>, request: Request, id: AccountId, new: Swap) -> Response {
   database.write(request, caller, (state, tx) => {
     tx.mark_response_secret()  // Its unlock may be settled by the time that it's repeated.
-    var account = error.found(state.accounts.get(id))
-    check_in_stock(state, new.kit)
-    account.swap(new.kit)
-    state.accounts.put(id, account)
-    Created(AccountView(state, id, account)).respond()
+    Created(swap_kit(edit state, id, new.kit)).respond()
   })
+}
+
+pub fn swap_kit(edit state: State, id: Str, serial: Str) -> AccountView {
+  var account = error.found(state.accounts.get(id))
+  check_in_stock(state, serial)
+  account.swap(serial)
+  state.accounts.put(id, account)
+  AccountView(state, id, account)
 }
 
 // A kit is only ever installed once, since its old codes would work for its next household too.
@@ -54,5 +60,9 @@ fn check_in_stock(state: State, serial: Str) {
 }
 
 fn show(_: SignedIn<Text>, request: Request, id: AccountId) -> AccountView {
-  database.read(request, state => AccountView(state, id, error.found(state.accounts.get(id))))
+  database.read(request, state => show_account(state, id))
+}
+
+pub fn show_account(state: State, id: Str) -> AccountView {
+  AccountView(state, id, error.found(state.accounts.get(id)))
 }

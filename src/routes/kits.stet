@@ -41,8 +41,8 @@ fn find_kit(state: State, serial: Str) -> Kit {
 }
 
 // `from` is a code's number, and a reply's `next` is the `from` of the following page.
-type PageSize = Int where 1 <= it <= 200
-data Wanted is http.Query { from: Size = 0, limit: PageSize = 50 }
+pub type PageSize = Int where 1 <= it <= 200
+pub data Wanted is http.Query { from: Size = 0, limit: PageSize = 50 }
 
 // Returns the wanted part of the numbers from `first` through `last`, and the one after that part.
 fn Wanted.page(self, first: Int, last: Int) -> (List<Int>, Int?) {
@@ -51,19 +51,21 @@ fn Wanted.page(self, first: Int, last: Int) -> (List<Int>, Int?) {
   (List.filled_by(max(end - start, 0), i => start + i), if end <= last { end } else { none })
 }
 
-data Codes is Json { codes: List<CodeView>, next: Int? }
+pub data Codes is Json { codes: List<CodeView>, next: Int? }
 
 // This is how a lost message is sent again.
 fn list_codes(_: SignedIn<Text>, request: Request, serial: Serial, wanted: Wanted) -> Codes {
-  database.read(request, state => {
-    kit = find_kit(state, serial)
-    (numbers, next) = wanted.page(1, kit.codes.size)
-    Codes { codes: numbers.map(number => CodeView(state, kit, number)), next }
-  })
+  database.read(request, state => codes_of(state, serial, wanted))
 }
 
-data StatesAt { last_code: Int, total_days: List<Int> }
-data PossibleStates is Json { count: Int, states: List<StatesAt>, next: Int? }
+pub fn codes_of(state: State, serial: Str, wanted: Wanted) -> Codes {
+  kit = find_kit(state, serial)
+  (numbers, next) = wanted.page(1, kit.codes.size)
+  Codes { codes: numbers.map(number => CodeView(state, kit, number)), next }
+}
+
+pub data StatesAt { last_code: Int, total_days: List<Int> }
+pub data PossibleStates is Json { count: Int, states: List<StatesAt>, next: Int? }
 
 fn list_states(
   _: SignedIn<Text>,
@@ -71,16 +73,18 @@ fn list_states(
   serial: Serial,
   wanted: Wanted,
 ) -> PossibleStates {
-  database.read(request, state => {
-    kit = find_kit(state, serial)
-    if kit.is_retired { fail views.refused(:kit_retired) }
-    all = States(kit.waiting_days())
-    (numbers, next) = wanted.page(kit.settled(), kit.codes.size)
-    states = numbers.map(last_code => {
-      gains = all.gains_at(last_code - kit.settled())
-      StatesAt { last_code, total_days: gains.map(gained => kit.used + gained) }
-    })
+  database.read(request, state => states_of(state, serial, wanted))
+}
 
-    PossibleStates { count: all.count(), states, next }
+pub fn states_of(state: State, serial: Str, wanted: Wanted) -> PossibleStates {
+  kit = find_kit(state, serial)
+  if kit.is_retired { fail views.refused(:kit_retired) }
+  all = States(kit.waiting_days())
+  (numbers, next) = wanted.page(kit.settled(), kit.codes.size)
+  states = numbers.map(last_code => {
+    gains = all.gains_at(last_code - kit.settled())
+    StatesAt { last_code, total_days: gains.map(gained => kit.used + gained) }
   })
+
+  PossibleStates { count: all.count(), states, next }
 }

@@ -11,27 +11,33 @@ import ./views { AccountView, CodeView }
 
 pub fn add_routes(edit router: http.Router<Text>) { router.write("POST /payments", pay) }
 
-data NewPayment is Json { receipt: Receipt, account: AccountId, amount: Shillings }
-data Paid is Json { code: CodeView?, account: AccountView }
+pub data NewPayment is Json { receipt: Receipt, account: AccountId, amount: Shillings }
+pub data Paid is Json { code: CodeView?, account: AccountView }
 
 // Mobile money may report a payment again at any time, so its receipt is kept for good. An
 // idempotency key is ignored, since the stored reply could have the digits of a settled code.
 fn pay(caller: Staff<Text>, request: Request, new: NewPayment) -> Response {
-  database.write(request, rules.staff(caller).ignore_idempotency_key(), (state, _) => {
-    if state.payments.get(new.receipt) is some(earlier) {
-      if earlier.account != new.account or earlier.amount != new.amount {
-        fail error.conflict("That receipt was for another payment.", code: "receipt_reused")
-      }
+  author = rules.staff(caller).ignore_idempotency_key()
+  database.write(request, author, (state, _) => {
+    status: u16 = if state.payments.has(new.receipt) { 200 } else { 201 }
+    http.json_of(status, take_payment(edit state, new))
+  })
+}
 
-      return http.json_of(200, outcome(state, earlier))
+pub fn take_payment(edit state: State, new: NewPayment) -> Paid {
+  if state.payments.get(new.receipt) is some(earlier) {
+    if earlier.account != new.account or earlier.amount != new.amount {
+      fail error.conflict("That receipt was for another payment.", code: "receipt_reused")
     }
 
-    var account = error.found(state.accounts.get(new.account))
-    payment = Payment { account: new.account, amount: new.amount, code: account.pay(new.amount) }
-    state.accounts.put(new.account, account)
-    state.payments.insert(new.receipt, payment)
-    http.json_of(201, outcome(state, payment))
-  })
+    return outcome(state, earlier)
+  }
+
+  var account = error.found(state.accounts.get(new.account))
+  payment = Payment { account: new.account, amount: new.amount, code: account.pay(new.amount) }
+  state.accounts.put(new.account, account)
+  state.payments.insert(new.receipt, payment)
+  outcome(state, payment)
 }
 
 fn outcome(state: State, payment: Payment) -> Paid {

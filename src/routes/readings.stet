@@ -23,35 +23,46 @@ fn record_reading(
   serial: Serial,
   reading: Reading,
 ) -> Response {
-  database.write(request, rules.caller(caller).ignore_idempotency_key(), (state, _) => {
-    (id, stored) = error.found(state.account_with(serial))
-    index = stored.index_of(serial)
-    display = verified(state, stored.kits[index], reading)
-    var account = stored
-    replacement = account.record_reading(index, display) catch refusal { fail refused(refusal) }
-    state.accounts.put(id, account)
-    http.json_of(200, Outcome(state, id, account, stored.kits[index], replacement))
-  })
+  author = rules.caller(caller).ignore_idempotency_key()
+  database.write(
+    request,
+    author,
+    (state, _) => http.json_of(200, take_reading(edit state, serial, reading)),
+  )
 }
 
-data Retirement is Json { reading: Reading?, unused_days: Days? }
+pub fn take_reading(edit state: State, serial: Str, reading: Reading) -> Outcome {
+  (id, stored) = error.found(state.account_with(serial))
+  index = stored.index_of(serial)
+  display = verified(state, stored.kits[index], reading)
+  var account = stored
+  replacement = account.record_reading(index, display) catch refusal { fail refused(refusal) }
+  state.accounts.put(id, account)
+  Outcome(state, id, account, stored.kits[index], replacement)
+}
+
+pub data Retirement is Json { reading: Reading?, unused_days: Days? }
 
 fn retire(caller: Staff<Text>, request: Request, serial: Serial, body: Retirement) -> Response {
   database.write(request, caller, (state, tx) => {
     tx.mark_response_secret()  // Its codes may be settled by the time that it's repeated.
-    (id, stored) = error.found(state.account_with(serial))
-    index = stored.index_of(serial)
-    last: LastState = match (body.reading, body.unused_days) {
-      (some(reading), none) => :display(verified(state, stored.kits[index], reading))
-      (none, some(days)) => :unused_days(days)
-      else => fail error.bad_request("Send either reading or unused_days.")
-    }
-
-    var account = stored
-    replacement = account.retire(index, last) catch refusal { fail refused(refusal) }
-    state.accounts.put(id, account)
-    http.json_of(200, Outcome(state, id, account, stored.kits[index], replacement))
+    http.json_of(200, retire_kit(edit state, serial, body))
   })
+}
+
+pub fn retire_kit(edit state: State, serial: Str, body: Retirement) -> Outcome {
+  (id, stored) = error.found(state.account_with(serial))
+  index = stored.index_of(serial)
+  last: LastState = match (body.reading, body.unused_days) {
+    (some(reading), none) => :display(verified(state, stored.kits[index], reading))
+    (none, some(days)) => :unused_days(days)
+    else => fail error.bad_request("Send either reading or unused_days.")
+  }
+
+  var account = stored
+  replacement = account.retire(index, last) catch refusal { fail refused(refusal) }
+  state.accounts.put(id, account)
+  Outcome(state, id, account, stored.kits[index], replacement)
 }
 
 fn verified(state: State, kit: Kit, reading: Reading) -> Display {
@@ -62,7 +73,7 @@ fn verified(state: State, kit: Kit, reading: Reading) -> Display {
   )
 }
 
-data Outcome is Json {
+pub data Outcome is Json {
   settled: List<CodeView>,
   days_replaced: Int,
   replacement: CodeView?,

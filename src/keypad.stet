@@ -59,6 +59,10 @@ pub fn Secret.code_digits(self, number: Int, grant: Grant) -> Text {
 
 // Returns none unless this secret's kit would show those check digits.
 pub fn Secret.verify(self, reading: Reading) -> Display? {
+  claim if result is some(display) {
+    display.last_code == reading.last_code and display.total_days == reading.total_days
+  }
+
   Reading { last_code, total_days, check } = reading
   expected = @sign("display {last_code.zero_pad(4)} {total_days.zero_pad(4)}")
   if sha256.constant_time_eq(check, expected) { Display { last_code, total_days } } else { none }

@@ -40,6 +40,11 @@ pub fn State.account_with(self, serial: Str) -> (Text, Account)? {
   @accounts.find(it => it.serial, serial)
 }
 
+pub fn State.kit(self, serial: Str) -> Kit? {
+  (_, account) = try @account_with(serial)
+  account.kits[account.index_of(serial)]
+}
+
 pub fn State.secret_of(self, kit: Kit) -> Secret {
   @secrets.get(kit.serial) else panic("a kit is registered before it's installed")
 }

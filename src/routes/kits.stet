@@ -35,11 +35,6 @@ fn register(caller: Staff<Text>, request: Request, new: NewKit) -> Response {
   })
 }
 
-fn find_kit(state: State, serial: Str) -> Kit {
-  (_, account) = error.found(state.account_with(serial))
-  account.kits[account.index_of(serial)]
-}
-
 // `from` is a code's number, and a reply's `next` is the `from` of the following page.
 pub type PageSize = Int where 1 <= it <= 200
 pub data Wanted is http.Query { from: Size = 0, limit: PageSize = 50 }
@@ -59,7 +54,7 @@ fn list_codes(_: SignedIn<Text>, request: Request, serial: Serial, wanted: Wante
 }
 
 pub fn codes_of(state: State, serial: Str, wanted: Wanted) -> Codes {
-  kit = find_kit(state, serial)
+  kit = error.found(state.kit(serial))
   (numbers, next) = wanted.page(1, kit.codes.size)
   Codes { codes: numbers.map(number => CodeView(state, kit, number)), next }
 }
@@ -77,7 +72,7 @@ fn list_states(
 }
 
 pub fn states_of(state: State, serial: Str, wanted: Wanted) -> PossibleStates {
-  kit = find_kit(state, serial)
+  kit = error.found(state.kit(serial))
   if kit.is_retired { fail views.refused(:kit_retired) }
   all = States(kit.waiting_days())
   (numbers, next) = wanted.page(kit.settled(), kit.codes.size)

@@ -25,6 +25,22 @@ fn pay(caller: Staff<Text>, request: Request, new: NewPayment) -> Response {
 }
 
 pub fn take_payment(edit state: State, new: NewPayment) -> Paid {
+  // A receipt counts once. A new one is accepted for any account, and credited in full.
+  claim if (old state).payments.row(new.receipt) is some(earlier) {
+    identical(state, old state)
+      and succeeds == (earlier.account == new.account and earlier.amount == new.amount)
+  } else {
+    succeeds == (old state).accounts.has(new.account)
+  }
+
+  // Every time that it's sent, the reply has the code that was saved with it.
+  claim if succeeds {
+    state.payments.row(new.receipt) is some(saved)
+      and saved.account == new.account
+      and saved.amount == new.amount
+      and result.shows_code_of(state, saved)
+  }
+
   if state.payments.get(new.receipt) is some(earlier) {
     if earlier.account != new.account or earlier.amount != new.amount {
       fail error.conflict("That receipt was for another payment.", code: "receipt_reused")
@@ -46,4 +62,12 @@ fn outcome(state: State, payment: Payment) -> Paid {
     code: views.code_if_any(state, account, payment.code),
     account: AccountView(state, payment.account, account),
   }
+}
+
+spec fn Paid.shows_code_of(self, state: State, payment: Payment) -> Bool {
+  id = payment.code else return @code is none
+  @code is some(view)
+    and state.accounts.row(payment.account) is some(account)
+    and account.kits.get(id.kit) is some(kit)
+    and view.shows(state, kit, id.number)
 }

@@ -32,6 +32,15 @@ fn record_reading(
 }
 
 pub fn take_reading(edit state: State, serial: Str, reading: Reading) -> Outcome {
+  // It takes the kit's own check digits, and a display that the kit could show.
+  claim succeeds
+    == ((old state).kit(serial) is some(kit) and is_believable(old state, kit, reading))
+  claim if succeeds {
+    saved_kit(state, result, serial) is some(kit)
+      and kit.settled() == reading.last_code
+      and kit.used == reading.total_days
+  }
+
   (id, stored) = error.found(state.account_with(serial))
   index = stored.index_of(serial)
   display = verified(state, stored.kits[index], reading)
@@ -51,6 +60,18 @@ fn retire(caller: Staff<Text>, request: Request, serial: Serial, body: Retiremen
 }
 
 pub fn retire_kit(edit state: State, serial: Str, body: Retirement) -> Outcome {
+  claim if succeeds {
+    saved_kit(state, result, serial) is some(kit) and kit.is_retired
+  }
+
+  claim if succeeds and body.reading is some(reading) {
+    (old state).kit(serial) is some(was)
+      and is_believable(old state, was, reading)
+      and saved_kit(state, result, serial)?.used == reading.total_days
+  }
+
+  claim if succeeds and body.unused_days is some(days) { result.days_replaced == days }
+
   (id, stored) = error.found(state.account_with(serial))
   index = stored.index_of(serial)
   last: LastState = match (body.reading, body.unused_days) {
@@ -96,4 +117,16 @@ fn Outcome.new(
     to_type: views.waiting_codes(state, account.installed()),
     account: AccountView(state, id, account),
   }
+}
+
+spec fn is_believable(state: State, kit: Kit, reading: Reading) -> Bool {
+  state.secrets.row(kit.serial) is some(secret)
+    and secret.verify(reading) is some(display)
+    and kit.could_show(display)
+}
+
+// The kit as it's stored, under the account that the reply names.
+spec fn saved_kit(state: State, outcome: Outcome, serial: Str) -> Kit? {
+  account = try state.accounts.row(outcome.account.id)
+  account.kits.first_where(kit => kit.serial == serial)
 }

@@ -17,6 +17,8 @@ pub data CodeView is Json {
 }
 
 pub fn CodeView.new(state: State, kit: Kit, number: Int) -> CodeView {
+  claim result.shows(state, kit, number)
+
   Code { grant, reason } = kit.codes[number - 1]
   fate = kit.fates.get(number - 1)
   CodeView {
@@ -28,6 +30,21 @@ pub fn CodeView.new(state: State, kit: Kit, number: Int) -> CodeView {
     status: fate?.name else "waiting",
     digits: if fate is none { state.secret_of(kit).code_digits(number, grant) } else { none },
   }
+}
+
+// Whether this is that code, with its own digits if it's waiting and none if it's settled.
+pub spec fn CodeView.shows(self, state: State, kit: Kit, number: Int) -> Bool {
+  code = kit.codes.get(number - 1) else return false
+  @kit == kit.serial
+    and @number == number
+    and @days == code.grant.days_added()
+    and @unlocks == (code.grant == :unlock)
+    and if number <= kit.fates.size {
+      @digits is none
+    } else {
+      state.secrets.row(kit.serial) is some(secret)
+        and @digits == secret.code_digits(number, code.grant)
+    }
 }
 
 pub fn code_if_any(state: State, account: Account, id: CodeId?) -> CodeView? {

@@ -8,7 +8,8 @@ import server/config
 import server/http
 import server/saved_state
 import ./access
-import ./household  // Only its proofs.
+import ./household  // This and privacy are imported only for their proofs.
+import ./privacy
 import ./routes/accounts
 import ./routes/kits
 import ./routes/payments

@@ -102,7 +102,7 @@ pub data Outcome is Json {
   account: AccountView,
 }
 
-fn Outcome.new(
+pub fn Outcome.new(
   state: State,
   id: Str,
   account: Account,

@@ -30,12 +30,15 @@ pub fn Hardware.enter(edit self, digits: Str) -> Bool {
   true
 }
 
+pub fn Hardware.check_digits(self) -> Text {
+  @signature("display {@last_code.zero_pad(4)} {@total_days.zero_pad(4)}")
+}
+
 // What the display shows, as the body of a reading.
 pub fn Hardware.reading(self) -> Text {
-  digits = @signature("display {@last_code.zero_pad(4)} {@total_days.zero_pad(4)}")
   json.object()
     .put("last_code", @last_code)
     .put("total_days", @total_days)
-    .put("check", digits)
+    .put("check", @check_digits())
     .finish()
 }

@@ -2,7 +2,8 @@
 import codec
 import json
 import tasks
-import server/scenarios { Reply, TestClient, anonymous, as_user, kill, start, wait }
+import server/scenarios { Reply, TestClient, anonymous, as_user, checkpoint, kill, start, wait }
+import server/two_worlds
 import ./hardware { Hardware, secret_of }
 
 with scenarios
@@ -395,6 +396,87 @@ test "a request that repeats an idempotency key doesn't get a settled code's dig
     for (path, body) in [swap, retirement] {
       expect refusal(post_with_key(path, body)) == "409 already_done"
     }
+  })
+}
+
+// Sells SK-1 with the secret of the hardware that's called `name`, and has its one code settled.
+fn sell_with_secret_of(name: Str) -> Reply {
+  expect register_with("SK-1", codec.hex(secret_of(name))).status() == 201
+  expect open("A1", "SK-1").status() == 201
+  var kit = Hardware { serial: name }
+  expect kit.enter(buy([350])[0])
+  office().post("/kits/SK-1/readings", kit.reading())
+}
+
+test "with no code waiting, an agent can't tell which secret a kit has" {
+  set_time_limit(120s)
+
+  // A true reading is meant to tell, and the search would copy one. So the scene sends wrong ones.
+  two_worlds.run(with_server, except: ["POST /kits/:serial/readings"], scene: worlds => {
+    _ = worlds.secretly_either(
+      owner: office(),
+      outsiders: [agent(), anonymous()],
+      () => sell_with_secret_of("FIRST"),
+      () => sell_with_secret_of("SECOND"),
+    )
+
+    // The office knows one of the secrets, and so can tell.
+    _ = office().post("/kits/SK-1/readings", Hardware { serial: "FIRST" }.reading())
+
+    for guess in ["", "0", "00000000", "99999999", "000000000"] {
+      reading = json.object().put("last_code", 1).put("total_days", 7).put("check", guess)
+      expect refusal(agent().post("/kits/SK-1/readings", reading.finish())) == "422 misread"
+    }
+
+    for (outsider, status) in [(agent(), 403), (anonymous(), 401)] {
+      expect outsider.post("/accounts/A1/swaps", `{"kit":"SK-1"}`).status() == status
+      expect outsider.post("/kits/SK-1/retirement", `{"unused_days":0}`).status() == status
+    }
+  })
+}
+
+test "no reply, refusal or log line has a secret, or the check digits of a wrong reading" {
+  with_server(() => {
+    since = checkpoint()
+    secret = secret_of("SK-1")
+    hex = codec.hex(secret)
+    claimed = Hardware { serial: "SK-1", last_code: 2, total_days: 3 }
+    forged = claimed.reading().replace(claimed.check_digits(), "00000000")
+    replies = [
+      (201, register("SK-1")),
+      (409, register("SK-1")),
+      (409, register_with("SK-2", hex)),
+      (400, register_with("SK-2", hex + "z")),
+      (400, register_with("sk-2", hex)),
+      (400, office().post("/kits", "\{\"serial\":\"SK-2\",\"secret\":\"{hex}\"")),
+      (400, office().post("/kits", "\{\"serial\":\"SK-2\",\"secret\":[\"{hex}\"]}")),
+      (400, office().post("/kits", "\{\"serial\":\"SK-2\",\"key\":\"{hex}\"}")),
+      (201, register("SK-2")),
+      (201, open("A1", "SK-1")),
+      (201, pay("R1", 350)),
+      (201, pay("R2", 150)),
+      (422, agent().post("/kits/SK-1/readings", forged)),
+      (200, agent().get("/accounts/A1")),
+      (200, agent().get("/kits/SK-1/codes")),
+      (200, agent().get("/kits/SK-1/states")),
+      (201, swap_to("SK-2")),
+      (422, office().post("/kits/SK-1/retirement", "\{\"reading\":{forged}}")),
+      (200, retire_dead("SK-1", 7)),
+    ]
+
+    for (status, reply) in replies { expect reply.status() == status }
+    for hidden in [secret, hex, codec.base64(secret), claimed.check_digits()] {
+      expect not replies.any(((_, reply)) => reply.contains(hidden))
+      expect since.places_reached(hidden).is_empty()
+    }
+  })
+}
+
+test "a code's signature isn't the check digits of a display with the same numbers" {
+  with_account(() => {
+    signature = buy([350])[0].trim_prefix("0001 0007 ").replace(" ", "")
+    reading = json.object().put("last_code", 1).put("total_days", 7).put("check", signature)
+    expect refusal(agent().post("/kits/SK-1/readings", reading.finish())) == "422 misread"
   })
 }
 

@@ -17,6 +17,14 @@ import ./routes/readings
 import ./state { database }
 
 fn add_routes(edit router: http.Router<Text>) {
+  // Strangers only get the health check, and all that an agent may save is a reading.
+  claim before http.Router.adds(_, route, _) {
+    route.entry is :staff
+      or (route.entry is :credential
+        and (not route.writes or route.text == "POST /kits/:serial/readings"))
+      or (route.text == "GET /healthz" and not route.writes)
+  }
+
   accounts.add_routes(edit router)
   kits.add_routes(edit router)
   payments.add_routes(edit router)

@@ -2,6 +2,8 @@
 import codec
 import json
 import tasks
+import server/access_test { Customer }
+import server/request_search
 import server/scenarios { Reply, TestClient, anonymous, as_user, checkpoint, kill, start, wait }
 import server/two_worlds
 import ./hardware { Hardware, secret_of }
@@ -259,8 +261,8 @@ test "whatever fails, a reading that's sent again replaces the days once" {
   })
 }
 
-fn swap_to(serial: Str) -> Reply {
-  office().post("/accounts/A1/swaps", json.object().put("kit", serial).finish())
+fn swap_to(serial: Str, account: Str = "A1") -> Reply {
+  office().post("/accounts/{account}/swaps", json.object().put("kit", serial).finish())
 }
 
 test "the new kit is unlocked, whether the last payment is before or after the swap" {
@@ -478,6 +480,26 @@ test "a code's signature isn't the check digits of a display with the same numbe
     reading = json.object().put("last_code", 1).put("total_days", 7).put("check", signature)
     expect refusal(agent().post("/kits/SK-1/readings", reading.finish())) == "422 misread"
   })
+}
+
+// Passes through every route that saves, so that the search has an example of each.
+fn set_up_customer(name: Str) -> Customer {
+  id = name.upper_ascii()
+  serials = ["{id}-1", "{id}-2", "{id}-3", "{id}-4"]
+  for serial in serials { expect register(serial).status() == 201 }
+  expect open(id, serials[0]).status() == 201
+  var kit = Hardware { serial: serials[0] }
+  _ = pay("{id}-R1", 350, id)
+  expect kit.enter(pay("{id}-R2", 150, id).text_at("code.digits"))
+  expect report(kit).status() == 200
+  for serial in serials[1..3] { expect swap_to(serial, id).status() == 201 }
+  expect retire_dead(serials[1], 0).status() == 200
+  Customer { people: [office(), agent()] }
+}
+
+test "no request breaks a rule, panics or gets a 500" (seed: request_search.Seed) {
+  set_time_limit(120s)
+  request_search.run(with_server, seed, set_up_customer)
 }
 
 // Account A1, as its household sees it. This has only what the routes sent them.

@@ -1,7 +1,7 @@
 // One household's purchase: what they've paid, and the codes that they got for it.
 import server/store
 import ./keypad { Days, Display, max_days }
-import ./kit { Code, Kit, LastState, Refusal }
+import ./kit { Code, Kit, LastState, Refusal, total_replaced }
 
 pub type Shillings = Int where 1 <= it <= 100_000_000
 pub type PlanDays = Int where 1 <= it <= max_days
@@ -85,6 +85,7 @@ pub data Replacement { days: Days, code: CodeId? }
 // Takes in a reading of the kit at `index`, and replaces the days that it skipped.
 pub fn Account.record_reading(edit self, index: Size, display: Display) -> Replacement {
   require index < @kits.size
+  claim never panics except [total_replaced]
   claim succeeds == (old @kits[index]).could_show(display)
   claim if fails { identical(self, old self) }
   claim @paid == old @paid and @plan == old @plan
@@ -120,6 +121,7 @@ pub fn Account.swap(edit self, serial: Str) {
 // that it never got.
 pub fn Account.retire(edit self, index: Size, last: LastState) -> Replacement {
   require index < @kits.size
+  claim never panics except [total_replaced]
   claim succeeds == (index < old @kits.size - 1 and (old @kits[index]).could_end_as(last))
   claim if fails { identical(self, old self) }
   claim @paid == old @paid and @plan == old @plan
@@ -145,6 +147,8 @@ fn make_good(
   days: Days,
   is_paid_off: Bool,
 ) -> Replacement {
+  require kits.last() is some(last) and not last.is_retired and last.waiting + days <= max_days
+
   if days == 0 or is_paid_off {
     covered += days
     return Replacement { days, code: none }

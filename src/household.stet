@@ -4,7 +4,7 @@ part household_proofs
 
 import ./account { Account, Plan, Shillings }
 import ./keypad { Days, Display }
-import ./kit { Code, Kit, LastState }
+import ./kit { Code, Kit, LastState, total_replaced }
 import ./possible { can_reach }
 
 // What's in a real kit's memory.
@@ -65,6 +65,7 @@ pub fn Household.has_kit_read(edit self, index: Size, moment: Size) {
   require moment < @kits[index].history.size
 
   // A true display is believed, unless a later one already has been.
+  claim never panics except [total_replaced]
   claim succeeds == (moment >= old @kits[index].reported)
 
   proof history_is_believed(@kits[index], @account.kits[index], moment)
@@ -75,7 +76,8 @@ pub fn Household.has_kit_read(edit self, index: Size, moment: Size) {
 // The office retires an old kit, with its final display or the right estimate.
 pub fn Household.hands_back(edit self, index: Size, is_display_dead: Bool) {
   require index < @kits.size - 1 and not @account.kits[index].is_retired
-  claim succeeds
+  claim never panics except [total_replaced]
+  claim succeeds and @account.kits[index].is_retired
 
   proof history_is_believed(@kits[index], @account.kits[index], @kits[index].history.size - 1)
   (memory, record) = (@kits[index].now(), @account.kits[index])
@@ -107,6 +109,7 @@ pub proof fn nothing_is_free(home: Household) {
 // kit in the house, and types its waiting codes in order.
 pub fn Household.catches_up(edit self) {
   require every at in 0..@kits.size - 1 { @account.kits[at].is_retired }
+  claim never panics except [total_replaced]
   claim succeeds and @account.paid == old @account.paid
   claim if @account.paid >= @account.plan.daily_price * @account.plan.days {
     @kits[@kits.size - 1].now().is_unlocked

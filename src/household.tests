@@ -1,4 +1,4 @@
-// The proofs only cover calls that return. These tests show that real histories get that far.
+// These show that real histories meet the `require` lines in the proof, so that it covers them.
 
 fn new_home() -> Household { Household(Plan { daily_price: 50, days: 30 }, "SK-1") }
 

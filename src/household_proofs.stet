@@ -33,6 +33,7 @@ spec fn waiting_days(record: Kit) -> [Days] {
 proof fn never_goes_back(history: [Memory], codes: [Code], earlier: Int, later: Int) {
   require is_history_of(history, codes) and 0 <= earlier <= later < history.size
   claim history[earlier].last_code + (later - earlier) <= history[later].last_code <= codes.size
+  claim history[earlier].total_days <= history[later].total_days
   decreases later
 
   if earlier < later { never_goes_back(history, codes, earlier, later - 1) }
@@ -45,7 +46,7 @@ proof fn history_is_believed(real: RealKit, record: Kit, moment: Int) {
     real.history[moment].last_code - record.fates.size,
     real.history[moment].total_days - record.used,
   )
-  claim real.history[moment].total_days <= record.used + record.waiting or moment < real.reported
+  claim real.history[moment].total_days <= record.used + record.waiting
   decreases moment
 
   if moment < real.reported {

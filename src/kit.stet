@@ -3,7 +3,7 @@
 import json { Json }
 import server/store
 import ./fates { Fate }
-import ./keypad { Days, Display, Grant }
+import ./keypad { Days, Display, Grant, max_days }
 import ./possible { States, can_reach }
 
 // Why a code was issued.
@@ -81,6 +81,7 @@ pub spec fn Kit.could_end_as(self, last: LastState) -> Bool {
 // Settles the codes that the kit has passed, and returns the days on those that it skipped. The kit
 // may have moved on since it was read, but it never goes back.
 pub fn Kit.settle(edit self, display: Display) -> Days {
+  require @used + @waiting <= max_days
   claim succeeds == (old self).could_show(display)
   claim if fails { identical(self, old self) }
   claim @codes == old @codes and @serial == old @serial and @is_retired == old @is_retired
@@ -106,12 +107,13 @@ pub fn Kit.settle(edit self, display: Display) -> Days {
   @fates.append(fates.explain(states, days[..passed], gained))
   @waiting -= days_passed
   @used += gained
-  @replaced += skipped
+  @replaced = total_replaced(@replaced, skipped)
   skipped
 }
 
 // Settles every code, and returns the days on them that the kit never got.
 pub fn Kit.retire(edit self, last: LastState) -> Days {
+  require @used + @waiting <= max_days
   claim succeeds == (old self).could_end_as(last)
   claim if fails { identical(self, old self) }
   claim @codes == old @codes and @serial == old @serial
@@ -141,11 +143,14 @@ pub fn Kit.retire(edit self, last: LastState) -> Days {
 }
 
 fn Kit.close(edit self, unused: Days, fate: Fate) {
-  require unused <= @waiting
+  require unused <= @waiting and @used + @waiting <= max_days
 
   @fates.grow_to(@codes.size, fate)
   @used += @waiting - unused
-  @replaced += unused
+  @replaced = total_replaced(@replaced, unused)
   @waiting = 0
   @is_retired = true
 }
+
+// It would take trillions of codes to overflow this, so the claims against panics leave it out.
+pub fn total_replaced(so_far: Size, more: Days) -> Size { so_far + more }

@@ -24,12 +24,8 @@ pub fn explain(states: States, days: [Days], gained: Int) -> List<Fate> {
 
     var gains = List<Int>(), is_listed = List.filled(gained + 1, false)
     for next in at + 1..=min(at + window, days.size) {
-      invariant every gain in gains { 0 <= gain <= gained }
-
       var may_go_there = false
       for later_gain in stops[next] {
-        invariant every gain in gains { 0 <= gain <= gained }
-
         gain = later_gain - days[next - 1]
         if not states.has(at, gain) { continue }
         may_go_there = true

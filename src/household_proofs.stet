@@ -52,10 +52,7 @@ proof fn history_is_believed(real: RealKit, record: Kit, moment: Int) {
   if moment < real.reported {
     never_goes_back(real.history, record.codes, moment, real.reported)
   } else {
-    if moment > real.reported {
-      never_goes_back(real.history, record.codes, real.reported, moment - 1)
-      history_is_believed(real, record, moment - 1)
-    }
+    if moment > real.reported { history_is_believed(real, record, moment - 1) }
 
     possible.gain_is_limited(
       waiting_days(record),

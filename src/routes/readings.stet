@@ -72,6 +72,17 @@ pub fn retire_kit(edit state: State, serial: Str, body: Retirement) -> Outcome {
 
   claim if succeeds and body.unused_days is some(days) { result.days_replaced == days }
 
+  // A swapped-out kit can always be retired, on a believable reading or up to its waiting days.
+  claim if (old state).account_with(serial) is some((_, account))
+      and (old state).kit(serial) is some(kit)
+      and kit.serial != account.installed().serial {
+    match (body.reading, body.unused_days) {
+      (some(reading), none) => succeeds == is_believable(old state, kit, reading)
+      (none, some(days)) => succeeds == (not kit.is_retired and days <= kit.waiting)
+      else => fails
+    }
+  }
+
   (id, stored) = error.found(state.account_with(serial))
   index = stored.index_of(serial)
   last: LastState = match (body.reading, body.unused_days) {

@@ -16,6 +16,8 @@
   would skip the unlock. They're counted as covered by the unlock, so the books still balance.
 - **Can a payment be reversed?** Not here, since a code can't be taken back. Money beyond the price
   is recorded and shown as overpaid, and refunding it is left to the office.
+- **How often may an agent get the check digits wrong?** There's no limit. A guess has one chance in
+  100,000,000, and a lucky one could settle codes that the kit hasn't passed.
 
 ## Rules that must always hold
 1. Every whole day that I pay for gets me a code, and a payment counts once, however often it's
@@ -28,6 +30,9 @@
 5. Once I've paid in full, and no sooner, the kit in my house has a permanent unlock, even if it's
    not the kit that I started with.
 6. A code that I was sent never changes, and nobody outside the office can make one up.
+7. Once one of my codes is settled or a kit of mine is retired, that's final.
+8. My receipt always names the code that it bought.
+9. No reply gives away my kit's secret, or the right check digits for a reading.
 
 ## Other rules
 - Amounts are whole shillings, up to 100,000,000, and a plan has at most 3,650 days.

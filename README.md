@@ -49,23 +49,60 @@ big-endian, modulo 10^8.
 
 ## What's checked, and how
 
-**Proved:**
-- An account's days add up to exactly what it paid for. Each payment's code has the days that it
-  bought, or is the unlock if it reached the price.
-- Only days on settled codes are replaced. A reading settles just the codes that the kit has passed,
-  and a kit that follows the rule above never accepts one of those.
+**Proved of an account:**
+- Its days add up to exactly what it paid for. Each payment's code has the days that it bought, or is
+  the unlock if it reached the price.
 - The states worked out from the waiting codes are exactly those that some order of typing leads to,
   and a checked reading of a kit that isn't retired is accepted exactly if it's one of them.
+- A reading leaves the kit settled as its display shows, and only days on settled codes are replaced.
+- A swapped-out kit can be retired on such a reading, or on any estimate up to its waiting days. The
+  estimate is then the number of days replaced.
+- Neither a reading nor a retirement changes another kit, except to give the one in the house its
+  replacement code.
 - An account that's paid in full has an unlock as the last code of its current kit, through any
   swaps. No other account has one.
-- No route changes a payment or a secret, and an account's total is the sum of its payments.
 
-**Checked on every change:** an account keeps its plan, kits and codes, no kit is on two accounts,
-and no two kits have the same secret.
+**Proved of a household,** through any history of payments, typing, readings, swaps and retirements
+(src/household.stet):
+- A kit's true display is believed, however late it's reported, unless a later one already has been
+  or the kit is retired.
+- Its kits never get more days than it paid for, or an unlock before it has paid in full.
+- Once the old kits are retired, one reading and typing the waiting codes in order gives it exactly
+  the days that it paid for, or unlocks its kit if it has paid in full.
 
-**Only tested:** the digits and check digits, that the window is five codes, which codes are named as
-skipped, who may call what, repeated receipts, what the routes pass in and send back, races, crashes
-and the largest plan. Random households also type the routes' codes into model kits, and have to end
-up with just the days that they paid for.
+That proof runs the service's own accounts beside a model of the kit above. The model is handed each
+code's number and days, so the digits, the routes and the store are outside it.
 
-**Taken on trust:** that a retired kit is really out of use, and that its last reading or estimate is right.
+**Proved of every route,** and also checked on each change:
+- No payment or secret changes, and an account's total is the sum of its payments.
+- An account keeps its plan, kits and codes.
+- A settled code stays settled, with the same fate. A kit's used and replaced days never go down, and
+  a retired kit never changes.
+- A payment is saved with the code that it bought, which no earlier receipt has.
+
+**Proved of the replies:**
+- A repeated receipt changes nothing, and shows the code that was saved with it. That has its digits
+  exactly while it's waiting.
+- A reading or a final reading is taken only if its check digits pass under that kit's secret.
+- A reply or a refusal depends on a secret only through the digits of waiting codes, and whether the
+  check digits that were sent are right (src/privacy.stet). That covers every route but `POST /kits`,
+  which tells the office if a secret is taken. It says nothing about timing.
+- Every route but the health check needs a caller who's signed in, and all that an agent may save is
+  a reading.
+
+The first three are about the function that does each route's work. They stop short of the handler's
+few lines around it, the JSON and the log. All of the proofs are about calls that return, but an
+account's readings and retirements are also proved not to panic, short of trillions of codes.
+
+**Only checked on every change:** no kit is on two accounts, and no two kits have the same secret.
+
+**Only tested:** how digits and check digits are worked out and compared, that the service's window
+is no wider than five codes, which codes are named as skipped, which tokens sign in, finding a kit by
+its serial, the other numbers and lists in the replies, idempotency keys, races, crashes and the
+largest plan. Tests also look for a secret or the right check digits in whole responses and the log,
+and search for a request that gets a 500. Random households type the routes' codes into model kits,
+and have to end up with just the days that they paid for.
+
+**Taken on trust:** that real kits behave as described above, that HMAC-SHA-256 can't be forged, that
+a retired kit is really out of use, and that its last reading or estimate is right. Nothing limits
+how often an agent may guess at check digits.

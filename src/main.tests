@@ -238,6 +238,20 @@ test "a reading that's miscopied, impossible, old or a stranger's replaces nothi
   })
 }
 
+// This display's reading, with the wrong check digits.
+fn misread(kit: Hardware) -> Text { kit.reading().replace(kit.check_digits(), "00000000") }
+
+test "an agent can't get free days by trying check digits until some pass" {
+  with_account(() => {
+    var kit = Hardware { serial: "SK-1" }
+    for digits in buy([350, 150]) { expect kit.enter(digits) }
+    invented = Hardware { ..kit, total_days: 3 }
+    for _ in 0..200 { _ = agent().post("/kits/SK-1/readings", misread(invented)) }
+    expect report(invented).status() == 429
+    expect shown("days.replaced") == 0
+  })
+}
+
 test "two reports of one reading, beside a payment, replace the days once" {
   with_account(() => {
     kit = kit_that_skipped_a_week()

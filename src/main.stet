@@ -6,15 +6,28 @@ import settings
 import system
 import server/config
 import server/http
+import server/rate
 import server/saved_state
 import ./access
 import ./household  // This and privacy are imported only for their proofs.
+import ./keypad { Secret }
 import ./privacy
 import ./routes/accounts
 import ./routes/kits
 import ./routes/payments
 import ./routes/readings
 import ./state { database }
+
+// No route gives a free guess at check digits. A request is charged before they're checked.
+claim never uses Secret.verify except [readings.take_reading, readings.retire_kit]
+
+claim before readings.take_reading(_, _, _) inside http.run_route {
+  rate.try_charge returned some(_)
+}
+
+claim before readings.retire_kit(_, _, body) inside http.run_route {
+  body.reading is none or rate.try_charge returned some(_)
+}
 
 fn add_routes(edit router: http.Router<Text>) {
   // Strangers only get the health check, and all that an agent may save is a reading.

@@ -11,7 +11,11 @@ import ./hardware { Hardware, secret_of }
 with scenarios
 
 fn with_server(scene: fn()) {
-  tokens = ["OFFICE_TOKENS=olive:olive-0123456789abcdef", "AGENT_TOKENS=amos:amos-0123456789abcdef"]
+  tokens = [
+    "OFFICE_TOKENS=olive:olive-0123456789abcdef",
+    "AGENT_TOKENS=amos:amos-0123456789abcdef,beth:beth-0123456789abcdef",
+  ]
+
   scenarios.run(main, settings: tokens, scene)
 }
 
@@ -249,6 +253,60 @@ test "an agent can't get free days by trying check digits until some pass" {
     for _ in 0..200 { _ = agent().post("/kits/SK-1/readings", misread(invented)) }
     expect report(invented).status() == 429
     expect shown("days.replaced") == 0
+  })
+}
+
+type Guesser = amos | beth | olive
+type Tries = Int where 1 <= it <= 8
+type Minutes = Int where 0 <= it <= 3
+
+// After a pause, someone sends some readings of one kit. The office may send them as retirements.
+data Round {
+  pause: Minutes,
+  by: Guesser,
+  tries: Tries,
+  of_old_kit: Bool,
+  are_true: Bool,
+  retires: Bool,
+}
+
+// Returns the status of one such reading's reply.
+fn Round.send(self) -> Int {
+  kit = Hardware { serial: if @of_old_kit { "SK-1" } else { "SK-2" } }
+  if @are_true {
+    return signed_in(@by.name).post("/kits/{kit.serial}/readings", kit.reading()).status()
+  }
+
+  if @by == :olive and @retires {
+    return office().post("/kits/{kit.serial}/retirement", "\{\"reading\":{misread(kit)}}").status()
+  }
+
+  signed_in(@by.name).post("/kits/{kit.serial}/readings", misread(kit)).status()
+}
+
+test "however they guess, each caller gets 100 wrong answers and then one a minute" (
+  rounds: List<Round>,
+) {
+  set_time_limit(120s)
+  with_account(() => {
+    expect swap_to("SK-2").status() == 201
+
+    // Everyone starts just short of the limit, so that a few rounds cross it.
+    var left = Map.of(Guesser.all, by => (by, 3))
+    for by in Guesser.all {
+      round = Round { pause: 0, by, tries: 1, of_old_kit: true, are_true: false, retires: false }
+      for _ in 0..97 { expect round.send() == 422 }
+    }
+
+    for round in rounds.first_items(20) {
+      wait(1m * round.pause)
+      for by in Guesser.all { left[by] += round.pause }
+      for _ in 0..round.tries {
+        status = round.send()
+        expect status == if left[round.by] == 0 { 429 } else if round.are_true { 200 } else { 422 }
+        if status == 422 { left[round.by] -= 1 }
+      }
+    }
   })
 }
 

@@ -16,8 +16,9 @@
   would skip the unlock. They're counted as covered by the unlock, so the books still balance.
 - **Can a payment be reversed?** Not here, since a code can't be taken back. Money beyond the price
   is recorded and shown as overpaid, and refunding it is left to the office.
-- **How often may an agent get the check digits wrong?** There's no limit. A guess has one chance in
-  100,000,000, and a lucky one could settle codes that the kit hasn't passed.
+- **Is the limit on wrong check digits the right one?** SPEC.md gives none. At one a minute, a year
+  of guessing has about one chance in 200 of passing an invented reading, which would get a household
+  free days. Agents who share a name share the limit, so each should have their own.
 
 ## Rules that must always hold
 1. Every whole day that I pay for gets me a code, and a payment counts once, however often it's
@@ -33,6 +34,7 @@
 7. Once one of my codes is settled or a kit of mine is retired, that's final.
 8. My receipt always names the code that it bought.
 9. No reply gives away my kit's secret, or the right check digits for a reading.
+10. Nobody can get an invented reading believed by trying check digits in bulk.
 
 ## Other rules
 - Amounts are whole shillings, up to 100,000,000, and a plan has at most 3,650 days.
@@ -44,6 +46,9 @@
 - A serial is installed only once, and a secret that another kit has is refused. So refurbished
   hardware needs a new serial and a new secret.
 - A reading that's older than the last one is refused, and the same one again changes nothing.
+- Each caller may send 100 wrong check digits, in readings and retirements together, and gets one
+  try back each minute. With none left, even a true reading gets 429 `too_many`, with a `retry-after`.
+  Right digits use up nothing. A restart gives everyone their 100 again.
 - If a reading can't tell which codes were skipped, they're shown as `uncertain`. The number of days
   that it replaces is still exact.
 - A code's digits are shown only while it's waiting, so a reply with digits is never replayed.

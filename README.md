@@ -89,6 +89,8 @@ code's number and days, so the digits, the routes and the store are outside it.
   which tells the office if a secret is taken. It says nothing about timing.
 - Every route but the health check needs a caller who's signed in, and all that an agent may save is
   a reading.
+- No route checks a reading's digits without first charging a try to a rate limit. The try is given
+  back only if they were right.
 
 The first three are about the function that does each route's work. They stop short of the handler's
 few lines around it, the JSON and the log. All of the proofs are about calls that return, but an
@@ -97,12 +99,12 @@ account's readings and retirements are also proved not to panic, short of trilli
 **Only checked on every change:** no kit is on two accounts, and no two kits have the same secret.
 
 **Only tested:** how digits and check digits are worked out and compared, that the service's window
-is no wider than five codes, which codes are named as skipped, which tokens sign in, finding a kit by
-its serial, the other numbers and lists in the replies, idempotency keys, races, crashes and the
-largest plan. Tests also look for a secret or the right check digits in whole responses and the log,
-and search for a request that gets a 500. Random households type the routes' codes into model kits,
-and have to end up with just the days that they paid for.
+is no wider than five codes, which codes are named as skipped, which tokens sign in, how many wrong
+check digits each caller gets, finding a kit by its serial, the other numbers and lists in the
+replies, idempotency keys, races, crashes and the largest plan. Tests also look for a secret or the
+right check digits in whole responses and the log, and search for a request that gets a 500. Random
+households type the routes' codes into model kits, and have to end up with just the days that they
+paid for.
 
 **Taken on trust:** that real kits behave as described above, that HMAC-SHA-256 can't be forged, that
-a retired kit is really out of use, and that its last reading or estimate is right. Nothing limits
-how often an agent may guess at check digits.
+a retired kit is really out of use, and that its last reading or estimate is right.

@@ -19,7 +19,11 @@ import ./routes/readings
 import ./state { database }
 
 // No route gives a free guess at check digits. A request is charged before they're checked.
-claim never uses Secret.verify except [readings.take_reading, readings.retire_kit]
+claim never uses Secret.verify except [
+  readings.count_guess,
+  readings.take_reading,
+  readings.retire_kit,
+]
 
 claim before readings.take_reading(_, _, _) inside http.run_route {
   rate.try_charge returned some(_)
@@ -28,6 +32,9 @@ claim before readings.take_reading(_, _, _) inside http.run_route {
 claim before readings.retire_kit(_, _, body) inside http.run_route {
   body.reading is none or rate.try_charge returned some(_)
 }
+
+// It only gets the charge back if they were right.
+claim before rate.refund(_, _) inside http.run_route { last Secret.verify returned some(_) }
 
 fn add_routes(edit router: http.Router<Text>) {
   // Strangers only get the health check, and all that an agent may save is a reading.

@@ -310,6 +310,43 @@ test "however they guess, each caller gets 100 wrong answers and then one a minu
   })
 }
 
+test "guesses that arrive together don't get past the limit" {
+  with_account(() => {
+    guess = misread(Hardware { serial: "SK-1" })
+    for _ in 0..98 {
+      expect agent().post("/kits/SK-1/readings", guess).status() == 422
+    }
+
+    replies =
+      simulate(only: [], () => tasks.map_index(4, _ => agent().post("/kits/SK-1/readings", guess)))
+    expect replies.map(reply => reply.status()).sorted() == [422, 422, 429, 429]
+  })
+}
+
+test "an agent who's over the limit is told how long to wait, and is then believed" {
+  with_account(() => {
+    kit = kit_that_skipped_a_week()
+    for _ in 0..100 { _ = agent().post("/kits/SK-1/readings", misread(kit)) }
+    refused = report(kit)
+    expect refusal(refused) == "429 too_many" and refused.header("retry-after") == "60"
+    wait(1m)
+    expect report(kit).int_at("days_replaced") == 7
+  })
+}
+
+test "a large upload of true readings isn't held up, even if some are old" {
+  with_account(() => {
+    kit = kit_that_skipped_a_week()
+    replies = tasks.map_index(300, _ => report(kit))
+    expect replies.all(reply => reply.status() == 200)
+    for _ in 0..150 {
+      expect refusal(report(Hardware { serial: "SK-1" })) == "409 stale_reading"
+    }
+
+    expect shown("days.replaced") == 7
+  })
+}
+
 test "two reports of one reading, beside a payment, replace the days once" {
   with_account(() => {
     kit = kit_that_skipped_a_week()

@@ -2,11 +2,12 @@
 import error
 import json { Json }
 import server/http { Request, Response, SignedIn, Staff }
+import server/rate
 import server/rules
 import server/verbs { Verbs }
 import /src/account { Account, Replacement }
 import /src/ids { Serial }
-import /src/keypad { Days, Display, Reading }
+import /src/keypad { Days, Display, Reading, Secret }
 import /src/kit { Kit, LastState }
 import /src/state { database, State }
 import ./views { AccountView, CodeView, refused }
@@ -23,6 +24,7 @@ fn record_reading(
   serial: Serial,
   reading: Reading,
 ) -> Response {
+  count_guess(caller.id, serial, reading)
   author = rules.caller(caller).ignore_idempotency_key()
   database.write(
     request,
@@ -53,6 +55,7 @@ pub fn take_reading(edit state: State, serial: Str, reading: Reading) -> Outcome
 pub data Retirement is Json { reading: Reading?, unused_days: Days? }
 
 fn retire(caller: Staff<Text>, request: Request, serial: Serial, body: Retirement) -> Response {
+  if body.reading is some(reading) { count_guess(caller.id, serial, reading) }
   database.write(request, caller, (state, tx) => {
     tx.mark_response_secret()  // Its codes may be settled by the time that it's repeated.
     http.json_of(200, retire_kit(edit state, serial, body))
@@ -95,6 +98,24 @@ pub fn retire_kit(edit state: State, serial: Str, body: Retirement) -> Outcome {
   replacement = account.retire(index, last) catch refusal { fail refused(refusal) }
   state.accounts.put(id, account)
   Outcome(state, id, account, stored.kits[index], replacement)
+}
+
+// At this rate, a year of guessing at eight check digits has about one chance in 200.
+const guesses = rate.Rate { name: "wrong check digits", n: 1, per: 1m, burst: 100 }
+
+// Counts wrong check digits against the caller. Once they've sent too many, it refuses right ones
+// too, or they could still tell which those are. Call it before the change, so that a true reading
+// doesn't hold a charge while it waits for the disk.
+fn count_guess(caller: Str, serial: Str, reading: Reading) {
+  claim before Secret.verify(_, _) { rate.try_charge returned some(_) }
+
+  secret = error.found(database.state().secrets.get(serial))
+  receipt = rate.try_charge(guesses, caller, 1) else fail rate.over_limit_error(guesses, caller)
+  if secret.verify(reading) is none {
+    rate.commit(take receipt)
+  } else {
+    rate.refund(guesses, take receipt)
+  }
 }
 
 fn verified(state: State, kit: Kit, reading: Reading) -> Display {

@@ -62,8 +62,8 @@ big-endian, modulo 10^8.
 - An account that's paid in full has an unlock as the last code of its current kit, through any
   swaps. No other account has one.
 
-**Proved of a household,** through any history of payments, typing, readings, swaps and retirements
-(src/household.stet):
+**Proved of a household,** through any history of payments, typing, swaps, true readings and
+retirements that give the kit's real final state (src/household.stet):
 - A kit's true display is believed, however late it's reported, unless a later one already has been
   or the kit is retired.
 - Its kits never get more days than it paid for, or an unlock before it has paid in full.
@@ -87,8 +87,8 @@ code's number and days, so the digits, the routes and the store are outside it.
 - A reply or a refusal depends on a secret only through the digits of waiting codes, and whether the
   check digits that were sent are right (src/privacy.stet). That covers every route but `POST /kits`,
   which tells the office if a secret is taken. It says nothing about timing.
-- Every route but the health check needs a caller who's signed in, and all that an agent may save is
-  a reading.
+- Every route but the health check needs a caller who's signed in, and a reading is the only write
+  that isn't kept for the office.
 - No route checks a reading's digits without first charging a try to a rate limit. The try is given
   back only if they were right.
 
@@ -99,12 +99,14 @@ account's readings and retirements are also proved not to panic, short of trilli
 **Only checked on every change:** no kit is on two accounts, and no two kits have the same secret.
 
 **Only tested:** how digits and check digits are worked out and compared, that the service's window
-is no wider than five codes, which codes are named as skipped, which tokens sign in, how many wrong
-check digits each caller gets, finding a kit by its serial, the other numbers and lists in the
-replies, idempotency keys, races, crashes and the largest plan. Tests also look for a secret or the
+is no wider than five codes, which codes are named as skipped, which tokens sign in and which count as
+the office's, how many wrong check digits each caller gets, finding a kit by its serial, that a sale
+or a swap is saved as it was asked for, the unlock and `to_type` in a reply and its other numbers and
+lists, idempotency keys, races, crashes and the largest plan. Tests also look for a secret or the
 right check digits in whole responses and the log, and search for a request that gets a 500. Random
 households type the routes' codes into model kits, and have to end up with just the days that they
 paid for.
 
 **Taken on trust:** that real kits behave as described above, that HMAC-SHA-256 can't be forged, that
-a retired kit is really out of use, and that its last reading or estimate is right.
+a retired kit is really out of use, and that its last reading or estimate is right. Check digits show
+that a kit once had that display, and not that it still does.

@@ -16,6 +16,17 @@
   would skip the unlock. They're counted as covered by the unlock, so the books still balance.
 - **Can a payment be reversed?** Not here, since a code can't be taken back. Money beyond the price
   is recorded and shown as overpaid, and refunding it is left to the office.
+- **Should a retirement be checked more closely?** An earlier true reading passes as the final one,
+  and then days that the kit accepted since are given again. An estimate needn't match any set of
+  the waiting codes. The service could refuse such estimates, but only the kit could date a reading.
+- **Should agents still see a swapped-out kit's waiting codes?** They do until it's retired, even its
+  unlock, so they could light a stolen kit. Those digits could be kept for the office.
+- **Can a mistaken swap be undone?** No. The first kit can't go back on the account, so the household
+  needs other hardware. Taking back an account's own unretired kit could be allowed.
+- **What happens after a restore from an older backup?** Code numbers are issued again, so a kit that
+  took the lost ones refuses the new ones, and its true display may be refused. Sending the lost
+  payments again, in order and before any new ones, gives the same codes only if no replacement or
+  swap was lost with them. Otherwise the kit has to be swapped.
 - **Is the limit on wrong check digits the right one?** SPEC.md gives none. At one a minute, a year
   of guessing has about one chance in 200 of passing an invented reading, which would get a household
   free days. Agents who share a name share the limit, so each should have their own.

@@ -47,6 +47,23 @@ that last number, the total of the days that it has accepted, and the signature 
 `display NNNN DDDD`. A signature is the first eight bytes of the HMAC-SHA-256 under the kit's secret,
 big-endian, modulo 10^8.
 
+## Known limits
+
+- The format above is this service's own. Real kits have to match it, or src/keypad.stet has to change.
+- A stolen kit's days wait for good, since it's never handed back. Until a swapped-out kit is retired,
+  agents still see its waiting codes, even its unlock.
+- Days count as used once a kit accepts them, so light that's left on a broken kit isn't carried over.
+  Those days still count toward paying it off.
+- An earlier true reading passes as a retirement's final one, and then days that the kit accepted
+  since are given again. An estimate needn't match any set of the waiting codes.
+- A swap can't be undone, so after a mistaken one the household needs other hardware.
+- After a restore from an older backup, code numbers are issued again. A kit that took the lost ones
+  refuses the new ones, and its true display may be refused. Sending the lost payments again, in order
+  and before any new ones, gives the same codes only if no replacement or swap was lost with them.
+  Otherwise the kit has to be swapped.
+- At one wrong guess a minute, a year of guessing at check digits has about one chance in 200 of
+  passing an invented reading, which would get a household free days.
+
 ## What's checked, and how
 
 **Proved of an account:**

@@ -107,7 +107,7 @@ test "an account needs a new id, and a registered kit that nobody has had" {
 
 test "strangers can't read anything" {
   with_account(() => {
-    for path in ["/accounts/A1", "/kits/SK-1/codes", "/kits/SK-1/states"] {
+    for path in ["/accounts/A1", "/payments/R1", "/kits/SK-1/codes", "/kits/SK-1/states"] {
       expect anonymous().get(path).status() == 401
     }
   })
@@ -127,6 +127,20 @@ test "a payment that's reported again gets the same code, even days later" {
     wait(72h)
     again = pay("R1", 350)
     expect again.status() == 200 and again.body == first.body
+  })
+}
+
+fn look_up(receipt: Str) -> Reply { agent().get("/payments/{receipt}") }
+
+test "a payment can be looked up by its receipt, as things stand" {
+  with_account(() => {
+    expect look_up("R1").status() == 404
+    first = pay("R1", 350)
+    expect first.text_at("receipt") == "R1" and first.int_at("amount") == 350
+    expect look_up("R1").body == first.body
+    _ = pay("R2", 50)
+    expect look_up("R1").json_at("code") == first.json_at("code")
+    expect look_up("R1").int_at("account.shillings.paid") == 400
   })
 }
 
@@ -568,6 +582,7 @@ test "no reply, refusal or log line has a secret, or the check digits of a wrong
       (201, pay("R2", 150)),
       (422, agent().post("/kits/SK-1/readings", forged)),
       (200, agent().get("/accounts/A1")),
+      (200, look_up("R1")),
       (200, agent().get("/kits/SK-1/codes")),
       (200, agent().get("/kits/SK-1/states")),
       (201, swap_to("SK-2")),

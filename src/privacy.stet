@@ -18,6 +18,7 @@ pub type Call =
   | show_account(id: Text)
   | swap_kit(id: Text, serial: Text)
   | take_payment(NewPayment)
+  | show_payment(receipt: Text)
   | codes_of(serial: Text, wanted: Wanted)
   | states_of(serial: Text, wanted: Wanted)
   | take_reading(serial: Text, reading: Reading)
@@ -37,6 +38,7 @@ fn answer(edit state: State, call: Call) -> Answer {
     :show_account(id) => Answer.account(accounts.show_account(state, id))
     :swap_kit(id, serial) => Answer.account(accounts.swap_kit(edit state, id, serial))
     :take_payment(new) => Answer.paid(payments.take_payment(edit state, new))
+    :show_payment(receipt) => Answer.paid(payments.show_payment(state, receipt))
     :codes_of(serial, wanted) => Answer.codes(kits.codes_of(state, serial, wanted))
     :states_of(serial, wanted) => Answer.states(kits.states_of(state, serial, wanted))
     :take_reading(serial, reading) =>

@@ -1,7 +1,7 @@
-// The route that turns a payment into a code.
+// The routes that turn a payment into a code, and show it again.
 import error
 import json { Json }
-import server/http { Request, Response, Staff }
+import server/http { Request, Response, SignedIn, Staff }
 import server/rules
 import server/verbs { Verbs }
 import /src/account { Shillings }
@@ -9,10 +9,13 @@ import /src/ids { AccountId, Receipt }
 import /src/state { database, Payment, State }
 import ./views { AccountView, CodeView }
 
-pub fn add_routes(edit router: http.Router<Text>) { router.write("POST /payments", pay) }
+pub fn add_routes(edit router: http.Router<Text>) {
+  router.write("POST /payments", pay)
+  router.read("GET /payments/:receipt", show)
+}
 
 pub data NewPayment is Json { receipt: Receipt, account: AccountId, amount: Shillings }
-pub data Paid is Json { code: CodeView?, account: AccountView }
+pub data Paid is Json { receipt: Text, amount: Int, code: CodeView?, account: AccountView }
 
 // Mobile money may report a payment again at any time, so its receipt is kept for good. An
 // idempotency key is ignored, since the stored reply could have the digits of a settled code.
@@ -46,19 +49,34 @@ pub fn take_payment(edit state: State, new: NewPayment) -> Paid {
       fail error.conflict("That receipt was for another payment.", code: "receipt_reused")
     }
 
-    return outcome(state, earlier)
+    return outcome(state, new.receipt, earlier)
   }
 
   var account = error.found(state.accounts.get(new.account))
   payment = Payment { account: new.account, amount: new.amount, code: account.pay(new.amount) }
   state.accounts.put(new.account, account)
   state.payments.insert(new.receipt, payment)
-  outcome(state, payment)
+  outcome(state, new.receipt, payment)
 }
 
-fn outcome(state: State, payment: Payment) -> Paid {
+fn show(_: SignedIn<Text>, request: Request, receipt: Receipt) -> Paid {
+  database.read(request, state => show_payment(state, receipt))
+}
+
+pub fn show_payment(state: State, receipt: Str) -> Paid {
+  claim succeeds == state.payments.has(receipt)
+  claim if succeeds {
+    state.payments.row(receipt) is some(saved) and result.shows_code_of(state, saved)
+  }
+
+  outcome(state, receipt, error.found(state.payments.get(receipt)))
+}
+
+fn outcome(state: State, receipt: Str, payment: Payment) -> Paid {
   account = state.accounts.get(payment.account) else panic("an account is never removed")
   Paid {
+    receipt,
+    amount: payment.amount,
     code: views.code_if_any(state, account, payment.code),
     account: AccountView(state, payment.account, account),
   }

@@ -1,6 +1,6 @@
 // One household's purchase: what they've paid, and the codes that they got for it.
 import server/store
-import ./keypad { Days, Display, max_days }
+import ./keypad { Days, Display, Grant, max_days }
 import ./kit { Code, Kit, LastState, Refusal, total_replaced }
 
 pub type Shillings = Int where 1 <= it <= 100_000_000
@@ -21,10 +21,14 @@ pub type Account {
   pub readonly kits: List<Kit>,  // The last one is in the house.
   pub readonly paid: Size = 0,
   pub readonly covered_by_unlock: Days = 0,  // Days that need no code, since the kit is paid off.
+  pub readonly advanced: Days = 0,  // Days that were given for money that has since been reversed.
 }
-  // The days add up to exactly what was paid for.
+  // The days add up to exactly what was paid for or advanced.
   claim @kits.sum(kit => kit.used + kit.waiting) + @covered_by_unlock
-    == min(@paid / @plan.daily_price, @plan.days)
+    == min(@paid / @plan.daily_price, @plan.days) + @advanced
+
+  // An advance never reaches the end of the plan, so a paid-off account has none.
+  claim @advanced == 0 or @paid / @plan.daily_price + @advanced < @plan.days
 
   // A household that has paid in full has an unlock for the kit in their house.
   claim @kits.size > 0 and not @kits[@kits.size - 1].is_retired
@@ -50,37 +54,58 @@ pub fn Account.index_of(self, serial: Str) -> Size {
 
 pub fn Account.is_paid_off(self) -> Bool { @paid >= @plan.price() }
 
-// Returns the code that the payment buys. Shillings that don't make up a whole day
-// count toward the next.
-pub fn Account.pay(edit self, amount: Shillings) -> CodeId? {
+// There's no code if the payment makes up no whole day, or if all of its days repay advanced ones.
+pub data Purchase { days_repaid: Days, code: CodeId? }
+
+// Shillings that don't make up a whole day count toward the next.
+pub fn Account.pay(edit self, amount: Shillings) -> Purchase {
+  spec bought = (old @plan).days_for(old @paid + amount) - (old @plan).days_for(old @paid)
   claim @paid == old @paid + amount and @plan == old @plan
   claim @kits.size == old @kits.size and every at, kit in old @kits { @leaves_alone(at, kit) }
-  claim if result is none { @kits == old @kits }
-  claim (result is none) == (@plan.days_for(@paid) == @plan.days_for(old @paid))
-  claim if result is not none {
-    @has_issued(old self, result, Code {
-      grant: if @is_paid_off() {
-        :unlock
-      } else {
-        :days(@paid / @plan.daily_price - old @paid / @plan.daily_price)
-      },
+  claim result.days_repaid == min(bought, old @advanced)
+  claim @advanced == old @advanced - result.days_repaid
+  claim if result.code is none { @kits == old @kits }
+  claim (result.code is none) == (bought <= old @advanced)
+  claim if result.code is not none {
+    @has_issued(old self, result.code, Code {
+      grant: if @is_paid_off() { :unlock } else { :days(bought - old @advanced) },
       reason: :payment,
     })
   }
 
   days = @plan.days_for(@paid + amount) - @plan.days_for(@paid)
+  days_repaid = min(days, @advanced)
+  rest = days - days_repaid
   @paid += amount
-  if days == 0 { return none }
-  if @paid < @plan.price() {
-    return issue(edit @kits, Code { grant: :days(days), reason: :payment })
-  }
+  @advanced -= days_repaid
+  if rest == 0 { return Purchase { days_repaid, code: none } }
 
-  @covered_by_unlock += days
-  issue(edit @kits, Code { grant: :unlock, reason: :payment })
+  is_paid_off = @paid >= @plan.price()
+  if is_paid_off { @covered_by_unlock += rest }
+  grant: Grant = if is_paid_off { :unlock } else { :days(rest) }
+  Purchase { days_repaid, code: issue(edit @kits, Code { grant, reason: :payment }) }
 }
 
-// There's no code if nothing was skipped, or if the unlock covers it.
-pub data Replacement { days: Days, code: CodeId? }
+// Takes back money that was paid. A code can't be taken back, so its days become an advance.
+pub fn Account.reverse(edit self, amount: Shillings) {
+  require amount <= @paid
+  claim fails == (old @paid >= @plan.price() and old @paid - amount < @plan.price())
+  claim if fails { identical(self, old self) }
+  claim @kits == old @kits and @plan == old @plan
+  claim if succeeds {
+    @paid == old @paid - amount
+      and @advanced == old @advanced + @plan.days_for(old @paid) - @plan.days_for(@paid)
+  }
+
+  left = @paid - amount
+  if @is_paid_off() and left < @plan.price() { fail Refusal.unlock_issued }
+  @advanced += @plan.days_for(@paid) - @plan.days_for(left)
+  @paid = left
+}
+
+// `days_cancelled` of the `days` cancel advanced ones, and the code has the rest. There's no code
+// if none are left, or if the unlock covers them.
+pub data Replacement { days: Days, days_cancelled: Days, code: CodeId? }
 
 // Takes in a reading of the kit at `index`, and replaces the days that it skipped.
 pub fn Account.record_reading(edit self, index: Size, display: Display) -> Replacement {
@@ -101,13 +126,13 @@ pub fn Account.record_reading(edit self, index: Size, display: Display) -> Repla
 
   skipped = @kits[index].settle(display)
   is_paid_off = @paid >= @plan.price()
-  make_good(edit @kits, edit @covered_by_unlock, skipped, is_paid_off)
+  make_good(edit @kits, edit @covered_by_unlock, edit @advanced, skipped, is_paid_off)
 }
 
 // Puts new hardware in the house. The old kit's days stay waiting, since it may still accept them.
 pub fn Account.swap(edit self, serial: Str) {
   claim @installed().serial == serial and @kits[..@kits.size - 1] == old @kits
-  claim @paid == old @paid and @plan == old @plan
+  claim @paid == old @paid and @plan == old @plan and @advanced == old @advanced
   claim @installed().fates.is_empty()
   claim @installed().codes
     == if @is_paid_off() { [Code { grant: :unlock, reason: :swap }] } else { [] }
@@ -137,24 +162,29 @@ pub fn Account.retire(edit self, index: Size, last: LastState) -> Replacement {
   if index == @kits.size - 1 { fail Refusal.still_installed }
   unused = @kits[index].retire(last)
   is_paid_off = @paid >= @plan.price()
-  make_good(edit @kits, edit @covered_by_unlock, unused, is_paid_off)
+  make_good(edit @kits, edit @covered_by_unlock, edit @advanced, unused, is_paid_off)
 }
 
 // This takes an account's fields, since its books don't balance until it's done.
 fn make_good(
   edit kits: List<Kit>,
   edit covered: Days,
+  edit advanced: Days,
   days: Days,
   is_paid_off: Bool,
 ) -> Replacement {
   require kits.last() is some(last) and not last.is_retired and last.waiting + days <= max_days
 
-  if days == 0 or is_paid_off {
-    covered += days
-    return Replacement { days, code: none }
+  days_cancelled = min(days, advanced)
+  rest = days - days_cancelled
+  advanced -= days_cancelled
+  if rest == 0 or is_paid_off {
+    covered += rest
+    return Replacement { days, days_cancelled, code: none }
   }
 
-  Replacement { days, code: issue(edit kits, Code { grant: :days(days), reason: :replacement }) }
+  code = issue(edit kits, Code { grant: :days(rest), reason: :replacement })
+  Replacement { days, days_cancelled, code }
 }
 
 // A new code is always for the kit in the house.
@@ -174,8 +204,11 @@ spec fn Account.has_issued(self, before: Account, id: CodeId?, code: Code) -> Bo
 
 spec fn Account.has_replaced(self, before: Account, index: Size, made: Replacement) -> Bool {
   made.days == @kits[index].replaced - before.kits[index].replaced
-    and if made.days > 0 and not @is_paid_off() {
-      @has_issued(before, made.code, Code { grant: :days(made.days), reason: :replacement })
+    and made.days_cancelled == min(made.days, before.advanced)
+    and @advanced == before.advanced - made.days_cancelled
+    and if made.days > before.advanced and not @is_paid_off() {
+      rest = made.days - before.advanced
+      @has_issued(before, made.code, Code { grant: :days(rest), reason: :replacement })
     } else {
       made.code is none and @installed().codes == before.installed().codes
     }

@@ -11,17 +11,17 @@ fn Account.grants(self) -> List<Grant> { @installed().codes.map(code => code.gra
 
 test "a payment buys whole days, and the rest carries over" {
   var account = account_after([])
-  expect account.pay(370)?.number == 1
-  expect account.pay(29) is none
-  expect account.pay(1)?.number == 2
+  expect account.pay(370).code?.number == 1
+  expect account.pay(29).code is none
+  expect account.pay(1).code?.number == 2
   expect account.grants() == [:days(7), :days(1)]
 }
 
 test "the last shilling buys the unlock, and more buys nothing" {
   var account = account_after([1499])
   expect not account.is_paid_off()
-  expect account.pay(1)?.number == 2
-  expect account.pay(500) is none
+  expect account.pay(1).code?.number == 2
+  expect account.pay(500).code is none
   expect account.grants() == [:days(29), :unlock]
   expect account.paid == 2000 and account.covered_by_unlock == 1
 }
@@ -82,4 +82,69 @@ test "any estimate up to the waiting days is replaced, and leaves the other kits
   expect account.retire(0, :unused_days(estimate)).days == estimate
   expect account.books() == (10 - estimate, 0, estimate)
   expect account.kits[1] == bystander and account.installed().waiting == estimate
+}
+
+test "a reversal advances the days that are no longer bought, and leaves the codes" {
+  var account = account_after([370, 30])
+  account.reverse(30)
+  expect account.paid == 370 and account.advanced == 1
+  account.reverse(370)
+  expect account.paid == 0 and account.advanced == 8
+  expect account.grants() == [:days(7), :days(1)]
+}
+
+// Pays this much after a week was advanced. Returns the days that it repays, and the new codes.
+fn after_advance(amount: Shillings) -> (Int, List<Grant>) {
+  var account = account_after([350])
+  account.reverse(350)
+  repaid = account.pay(amount).days_repaid
+  expect account.advanced == 7 - repaid
+  (repaid, copy account.grants()[1..])
+}
+
+test after_advance {
+  49   => (0, [])
+  150  => (3, [])
+  399  => (7, [])
+  400  => (7, [:days(1)])
+  1499 => (7, [:days(22)])
+  1500 => (7, [:unlock])
+}
+
+test "the last shilling gets the unlock, even when all the other days were advanced" {
+  var account = account_after([1499])
+  account.reverse(1499)
+  expect account.pay(1499) == Purchase { days_repaid: 29, code: none }
+  expect account.pay(1).code?.number == 2
+  expect account.grants() == [:days(29), :unlock] and account.covered_by_unlock == 1
+}
+
+test "a paid-off account can only lose what it overpaid" {
+  var account = account_after([1499, 1, 1])
+  account.reverse(1)
+  expect account.is_paid_off() and account.advanced == 0
+  expect account.reverse(1) fails :unlock_issued
+  expect account.paid == 1500
+}
+
+// Has a skipped week replaced, by a reading or a retirement, once this much was reversed. Returns
+// the days that are cancelled, those that stay advanced, and those on the replacement.
+fn after_skipping_a_week(reversed: Shillings) -> (Int, Int, Int?) {
+  var account = account_after([350, 150])
+  account.reverse(reversed)
+  account.swap("SK-2")
+  made = if each(true, false) {
+    account.record_reading(0, Display { last_code: 2, total_days: 3 })
+  } else {
+    account.retire(0, :unused_days(7))
+  }
+
+  expect made.days == 7 and account.kits[0].replaced == 7
+  (made.days_cancelled, account.advanced, made.code.map(_ => account.installed().waiting))
+}
+
+test after_skipping_a_week {
+  150 => (3, 0, 4)
+  350 => (7, 0, none)
+  500 => (7, 3, none)
 }

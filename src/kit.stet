@@ -18,6 +18,7 @@ pub type Refusal =
   | kit_retired
   | still_installed
   | too_many_days
+  | unlock_issued
 
 // What's known of a kit as it's retired. If its display is dead, that's only the office's estimate
 // of how many of its waiting days it never got.

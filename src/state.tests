@@ -11,7 +11,7 @@ fn sample_state() -> State {
   var state = State {}
   state.secrets.insert("SK-1", secret("01"))
   var account = Account(plan, "SK-1")
-  code = account.pay(100)
+  code = account.pay(100).code
   state.accounts.insert("A1", account)
   state.payments.insert("R1", Payment { account: "A1", amount: 100, code })
   state

@@ -53,7 +53,7 @@ pub fn take_payment(edit state: State, new: NewPayment) -> Paid {
   }
 
   var account = error.found(state.accounts.get(new.account))
-  payment = Payment { account: new.account, amount: new.amount, code: account.pay(new.amount) }
+  payment = Payment { account: new.account, amount: new.amount, code: account.pay(new.amount).code }
   state.accounts.put(new.account, account)
   state.payments.insert(new.receipt, payment)
   outcome(state, new.receipt, payment)

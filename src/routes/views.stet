@@ -133,4 +133,5 @@ table sentence(refusal: Refusal) -> error.Sentence {
   :kit_retired        => "That kit is retired."
   :still_installed    => "Swap that kit out first."
   :too_many_days      => "That's more days than are waiting on the kit."
+  :unlock_issued      => "That account has its unlock, so it has to stay paid in full."
 }

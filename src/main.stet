@@ -16,6 +16,7 @@ import ./routes/accounts
 import ./routes/kits
 import ./routes/payments
 import ./routes/readings
+import ./routes/reversals
 import ./state { database }
 
 // No route gives a free guess at check digits. A request is charged before they're checked.
@@ -49,6 +50,7 @@ fn add_routes(edit router: http.Router<Text>) {
   kits.add_routes(edit router)
   payments.add_routes(edit router)
   readings.add_routes(edit router)
+  reversals.add_routes(edit router)
   router.health("/healthz", () => true)
 }
 

@@ -71,7 +71,14 @@ test "no two kits have the same secret, however it's written" {
 
 test "the office's routes refuse agents and strangers" {
   with_server(() => {
-    for path in ["/kits", "/accounts", "/payments", "/accounts/A1/swaps", "/kits/SK-1/retirement"] {
+    for path in [
+      "/kits",
+      "/accounts",
+      "/payments",
+      "/payments/R1/reversal",
+      "/accounts/A1/swaps",
+      "/kits/SK-1/retirement",
+    ] {
       expect agent().post(path, `{}`).status() == 403
       expect anonymous().post(path, `{}`).status() == 401
       expect signed_in("mallory").post(path, `{}`).status() == 401
@@ -492,6 +499,31 @@ test "a repeated receipt names the same code once it's settled, but has no digit
     }
 
     expect shown("shillings.paid") == 750
+  })
+}
+
+fn reverse(receipt: Str) -> Reply { office().post("/payments/{receipt}/reversal", `{}`) }
+
+// What the account in a reply has paid, and its days that are bought, advanced and waiting.
+fn books(reply: Reply, at: Str = "account.") -> List<Int> {
+  ["shillings.paid", "days_bought", "days_advanced", "days.waiting"].map(
+    path => reply.int_at(at + path)
+  )
+}
+
+test "a reversed payment keeps its code, and is never credited or reversed again" {
+  with_account(() => {
+    expect reverse("R1").status() == 404
+    paid = pay("R1", 350)
+    expect paid.json_at("reversed") == "false" and paid.int_at("days_repaid") == 0
+    first = reverse("R1")
+    expect first.status() == 201 and first.json_at("reversed") == "true"
+    expect first.json_at("code") == paid.json_at("code") and books(first) == [0, 0, 7, 7]
+    for again in [reverse("R1"), pay("R1", 350), look_up("R1")] {
+      expect again.status() == 200 and again.body == first.body
+    }
+
+    expect refusal(pay("R1", 351)) == "409 receipt_reused"
   })
 }
 

@@ -8,6 +8,7 @@ import ./routes/accounts { NewAccount }
 import ./routes/kits { Codes, PossibleStates, Wanted }
 import ./routes/payments { NewPayment, Paid }
 import ./routes/readings { Outcome, Retirement }
+import ./routes/reversals
 import ./routes/views { AccountView }
 import ./state { State }
 
@@ -19,6 +20,7 @@ pub type Call =
   | swap_kit(id: Text, serial: Text)
   | take_payment(NewPayment)
   | show_payment(receipt: Text)
+  | reverse_payment(receipt: Text)
   | codes_of(serial: Text, wanted: Wanted)
   | states_of(serial: Text, wanted: Wanted)
   | take_reading(serial: Text, reading: Reading)
@@ -39,6 +41,7 @@ fn answer(edit state: State, call: Call) -> Answer {
     :swap_kit(id, serial) => Answer.account(accounts.swap_kit(edit state, id, serial))
     :take_payment(new) => Answer.paid(payments.take_payment(edit state, new))
     :show_payment(receipt) => Answer.paid(payments.show_payment(state, receipt))
+    :reverse_payment(receipt) => Answer.paid(reversals.reverse_payment(edit state, receipt))
     :codes_of(serial, wanted) => Answer.codes(kits.codes_of(state, serial, wanted))
     :states_of(serial, wanted) => Answer.states(kits.states_of(state, serial, wanted))
     :take_reading(serial, reading) =>

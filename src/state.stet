@@ -2,10 +2,19 @@
 import server/saved_state { Tx }
 import server/store
 import ./account { Account, CodeId, Shillings }
-import ./keypad { Grant, Secret }
+import ./keypad { Days, Grant, Secret }
 import ./kit { Code, Kit }
 
-pub data Payment { account: Text, amount: Shillings, code: CodeId? }
+pub data Payment {
+  account: Text,
+  amount: Shillings,
+  code: CodeId?,
+  days_repaid: Days = 0,
+  reversal: Reversal? = none,
+}
+
+// What became of a reversed payment's money.
+pub type Reversal = taken_back
 
 pub type State {
   // by the kit's serial
@@ -76,23 +85,29 @@ pub State is saved_state.Stored {
     kept_fates = tx.keeps_rule("what's settled stays settled", fates_stay)
     proved require kept_fates
 
-    payments_stay = payments.all_old_rows(before.payments, _ => false)
-    kept_payments = tx.keeps_rule("a payment never changes", payments_stay)
+    payments_stay = payments.all_changes(before.payments, (_, old_payment, new_payment) => {
+      now = new_payment else return false
+      was = old_payment else return now.reversal is none
+      was == Payment { ..now, reversal: none }
+    })
+
+    kept_payments = tx.keeps_rule("a payment only changes by being reversed, once", payments_stay)
     proved require kept_payments
 
     paid_adds_up = payments.totals_match(
       before.payments,
       key: payment => payment.account,
-      amount: payment => payment.amount,
+      amount: payment => if payment.reversal is none { payment.amount } else { 0 },
       totals: accounts,
       totals_before: before.accounts,
       total: account => account.paid,
     )
 
-    kept_totals = tx.keeps_rule("an account has paid the sum of its payments", paid_adds_up)
+    kept_totals =
+      tx.keeps_rule("an account has paid the sum of its unreversed payments", paid_adds_up)
     proved require kept_totals
 
-    // Neither the payment nor the code changes afterward, so this holds for good.
+    // Neither the code nor the payment's name for it changes afterward, so this holds for good.
     codes_match = payments.all_changes(before.payments, (_, old_payment, new_payment) => {
       if old_payment is not none { return true }
       payment = new_payment else return true
@@ -103,6 +118,15 @@ pub State is saved_state.Stored {
 
     kept_matches = tx.keeps_rule("a payment names the code that it bought", codes_match)
     proved require kept_matches
+
+    advance_is_first = accounts.all_changes(before.accounts, (_, old_account, new_account) => {
+      was = old_account else return true
+      now = new_account else return true
+      now.advanced == 0 or has_no_new_code(was, now)
+    })
+
+    kept_advance = tx.keeps_rule("no code is issued while days are advanced", advance_is_first)
+    proved require kept_advance
   }
 }
 
@@ -132,12 +156,18 @@ fn names_its_code(payment: Payment, was: Account, now: Account) -> Bool {
   if now.paid != was.paid + payment.amount { return false }
   days_before = was.paid / was.plan.daily_price
   days_now = now.paid / was.plan.daily_price
-  if days_before >= was.plan.days or days_now == days_before { return payment.code is none }
+  if payment.days_repaid != min(days_now - days_before, was.advanced) { return false }
+  rest = days_now - days_before - payment.days_repaid
+  if days_before >= was.plan.days or rest == 0 { return payment.code is none }
 
-  grant: Grant = if days_now >= was.plan.days { :unlock } else { :days(days_now - days_before) }
+  grant: Grant = if days_now >= was.plan.days { :unlock } else { :days(rest) }
   id = payment.code else return false
   id.kit == was.kits.size - 1
     and id.number == was.kits[id.kit].codes.size + 1
     and now.kits.get(id.kit) is some(kit)
     and kit.codes.get(id.number - 1) == Code { grant, reason: :payment }
+}
+
+fn has_no_new_code(was: Account, now: Account) -> Bool {
+  every at, kit in now.kits { kit.codes.size == (was.kits.get(at)?.codes.size else 0) }
 }

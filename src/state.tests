@@ -98,9 +98,31 @@ test may_resettle {
   [:retires(1)], [:retires(2)]                 => false
 }
 
-test "a payment never changes" {
+// Takes the sample's payment back, as the route does.
+fn take_back(edit state: State) {
+  expect state.accounts.update("A1", account => account.reverse(100))
+  expect state.payments.update("R1", payment => { payment.reversal = :taken_back })
+}
+
+// The sample, with its two days advanced.
+fn reversed_state() -> State {
+  var state = sample_state()
+  take_back(edit state)
+  state
+}
+
+test "a payment only changes by being reversed, once" {
+  rule = "a payment only changes by being reversed, once"
   without_code = Payment { account: "A1", amount: 100, code: none }
-  expect broken_by(state => state.payments.put("R1", without_code)) == "a payment never changes"
+  reversed = Payment { ..without_code, reversal: :taken_back }
+  expect broken_by(take_back) is none
+  expect broken_by(state => state.payments.put("R1", without_code)) == rule
+  expect broken_by(state => state.payments.put("R1", reversed)) == rule
+  expect broken_by(state => state.payments.put("R2", reversed)) == rule
+  expect broken_from(reversed_state(), state => state.payments.remove("R1")) == rule
+
+  standing = Payment { ..without_code, code: code(1) }
+  expect broken_from(reversed_state(), state => state.payments.put("R1", standing)) == rule
 }
 
 fn code(number: Size, kit: Size = 0) -> CodeId { CodeId { kit, number } }
@@ -140,10 +162,52 @@ test may_pay {
   [100, 100], [(100, code(2)), (100, code(2))] => false
 }
 
-test "an account has paid the sum of its payments" {
-  rule = "an account has paid the sum of its payments"
+test "an account has paid the sum of its unreversed payments" {
+  rule = "an account has paid the sum of its unreversed payments"
   expect broken_by(state => pay(edit state, [50], [(50, code(2))])) is none
   expect broken_by(state => pay(edit state, [51], [(50, code(2))])) == rule
   expect broken_by(state => pay(edit state, [49], [(50, none)])) == rule
   expect broken_by(state => pay(edit state, [50], [])) == rule
+
+  // Only half of a reversal is saved.
+  half = reversed_state()
+  expect broken_by(state => state.accounts.put("A1", half.accounts.get("A1") else return)) == rule
+  expect broken_by(state => state.payments.put("R1", half.payments.get("R1") else return)) == rule
+}
+
+// Pays this much while two days are advanced, and saves a payment that says this.
+fn may_repay(amount: Shillings, days_repaid: Days, bought: CodeId?) -> Bool {
+  broken = broken_from(reversed_state(), state => {
+    expect state.accounts.update("A1", account => { _ = account.pay(amount) })
+    state.payments.insert("R2", Payment { account: "A1", amount, code: bought, days_repaid })
+  })
+
+  expect broken is none or broken == "a payment names the code that it bought"
+  broken is none
+}
+
+test may_repay {
+  50, 1, none      => true
+  150, 2, code(2)  => true
+  1500, 2, code(2) => true
+  50, 0, none      => false
+  50, 1, code(1)   => false
+  150, 3, none     => false
+  1500, 0, code(2) => false
+}
+
+test "no code is issued while days are advanced" {
+  // The account's books balance, but its replacement didn't cancel the advance first.
+  is_swapped = each(true, false)
+  var before = State {}, account = Account(plan, "SK-1")
+  for amount in [100, 50] { _ = account.pay(amount) }
+  var ahead = copy account
+  account.reverse(50)
+  before.accounts.insert("A1", account)
+
+  if is_swapped { ahead.swap("SK-2") }
+  _ = ahead.record_reading(0, Display { last_code: 2, total_days: 1 })
+  ahead.reverse(50)
+  expect broken_from(before, state => state.accounts.put("A1", ahead))
+    == "no code is issued while days are advanced"
 }

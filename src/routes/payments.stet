@@ -4,7 +4,7 @@ import json { Json }
 import server/http { Request, Response, SignedIn, Staff }
 import server/rules
 import server/verbs { Verbs }
-import /src/account { Shillings }
+import /src/account { Purchase, Shillings }
 import /src/ids { AccountId, Receipt }
 import /src/state { database, Payment, State }
 import ./views { AccountView, CodeView }
@@ -15,7 +15,15 @@ pub fn add_routes(edit router: http.Router<Text>) {
 }
 
 pub data NewPayment is Json { receipt: Receipt, account: AccountId, amount: Shillings }
-pub data Paid is Json { receipt: Text, amount: Int, code: CodeView?, account: AccountView }
+
+pub data Paid is Json {
+  receipt: Text,
+  amount: Int,
+  reversed: Bool,
+  code: CodeView?,
+  days_repaid: Int,
+  account: AccountView,
+}
 
 // Mobile money may report a payment again at any time, so its receipt is kept for good. An
 // idempotency key is ignored, since the stored reply could have the digits of a settled code.
@@ -53,7 +61,8 @@ pub fn take_payment(edit state: State, new: NewPayment) -> Paid {
   }
 
   var account = error.found(state.accounts.get(new.account))
-  payment = Payment { account: new.account, amount: new.amount, code: account.pay(new.amount).code }
+  Purchase { days_repaid, code } = account.pay(new.amount)
+  payment = Payment { account: new.account, amount: new.amount, code, days_repaid }
   state.accounts.put(new.account, account)
   state.payments.insert(new.receipt, payment)
   outcome(state, new.receipt, payment)
@@ -77,7 +86,9 @@ fn outcome(state: State, receipt: Str, payment: Payment) -> Paid {
   Paid {
     receipt,
     amount: payment.amount,
+    reversed: payment.reversal is not none,
     code: views.code_if_any(state, account, payment.code),
+    days_repaid: payment.days_repaid,
     account: AccountView(state, payment.account, account),
   }
 }

@@ -129,6 +129,7 @@ fn verified(state: State, kit: Kit, reading: Reading) -> Display {
 pub data Outcome is Json {
   settled: List<CodeView>,
   days_replaced: Int,
+  days_cancelled: Int,
   replacement: CodeView?,
   to_type: List<CodeView>,  // In order, since typing the replacement first would skip the others.
   account: AccountView,
@@ -145,6 +146,7 @@ pub fn Outcome.new(
   Outcome {
     settled: views.settled_codes(state, kit, after: before.settled()),
     days_replaced: replacement.days,
+    days_cancelled: replacement.days_cancelled,
     replacement: views.code_if_any(state, account, replacement.code),
     to_type: views.waiting_codes(state, account.installed()),
     account: AccountView(state, id, account),

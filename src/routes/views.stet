@@ -94,6 +94,7 @@ pub data AccountView is Json {
   id: Text,
   shillings: Money,
   days_bought: Int,
+  days_advanced: Int,
   days_covered_by_unlock: Int,
   days: DayCounts,
   kits: List<KitView>,
@@ -112,6 +113,7 @@ pub fn AccountView.new(state: State, id: Str, account: Account) -> AccountView {
       overpaid: max(paid - plan.price(), 0),
     },
     days_bought: plan.days_for(paid),
+    days_advanced: account.advanced,
     days_covered_by_unlock: account.covered_by_unlock,
     days: count_days(account.kits),
     kits: account.kits.map(kit => KitView(kit)),

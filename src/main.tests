@@ -527,6 +527,49 @@ test "a reversed payment keeps its code, and is never credited or reversed again
   })
 }
 
+// The numbers of the codes in one of a reply's lists.
+fn numbers(reply: Reply, list: Str) -> List<Int> {
+  List.filled_by(reply.int_at("{list}.size"), i => reply.int_at("{list}.{i}.number"))
+}
+
+test "a repayment resends the reversed codes that are waiting on the kit in the house, in order" {
+  with_account(() => {
+    sent = buy([100, 100, 100, 100, 100])
+    for receipt in ["B3", "B0", "B1"] { expect reverse(receipt).status() == 201 }
+
+    // Another account's reversed code has the same number as one of this account's own.
+    expect register("SK-3").status() == 201 and open("A2", "SK-3").status() == 201
+    for i in 1..=3 { _ = pay("C{i}", 50, "A2") }
+    expect reverse("C3").int_at("code.number") == 3
+
+    expect numbers(pay("R1", 49), "resend") == []
+    repaid = pay("R2", 1)
+    expect numbers(repaid, "resend") == [1, 2, 4] and repaid.text_at("resend.2.digits") == sent[3]
+
+    var kit = Hardware { serial: "SK-1" }
+    expect kit.enter(sent[0]) and report(kit).status() == 200
+    expect numbers(look_up("R2"), "resend") == [2, 4]
+
+    _ = swap_to("SK-2")
+    expect pay("R3", 300).int_at("code.number") == 1
+    expect numbers(look_up("R2"), "resend") == []
+    _ = reverse("R3")
+    expect look_up("R2").text_at("resend.0.kit") == "SK-2"
+  })
+}
+
+test "a household whose kit has passed a resent code gets those days from a reading" {
+  with_account(() => {
+    var kit = kit_that_skipped_a_week()
+    _ = reverse("B0")
+    expect not kit.enter(pay("R1", 350).text_at("resend.0.digits"))
+    outcome = report(kit)
+    expect outcome.int_at("days_replaced") == 7 and outcome.int_at("days_cancelled") == 0
+    for i in 0..2 { expect kit.enter(outcome.text_at("to_type.{i}.digits")) }
+    expect kit.total_days == 15 and numbers(look_up("R1"), "resend") == []
+  })
+}
+
 // Sends this the same way each time, as a client does that retries.
 fn post_with_key(path: Str, body: Str) -> Reply {
   office().with_header("idempotency-key", "key{path.replace("/", "-")}").post(path, body)

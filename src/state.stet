@@ -20,7 +20,8 @@ pub type State {
   // by the kit's serial
   pub secrets: store.Table<Text, Secret, store.InMemory, SecretIndexes> = store.Table(),
   pub accounts: store.Table<Text, Account, store.InMemory, AccountIndexes> = store.Table(),
-  pub payments: store.Table<Text, Payment> = store.Table(),  // by receipt
+  // by receipt
+  pub payments: store.Table<Text, Payment, store.InMemory, PaymentIndexes> = store.Table(),
 }
 
 pub State is store.Tables
@@ -42,6 +43,22 @@ AccountIndexes is store.Indexes<Text, Account> {
   fn add_keys(edit self, _id: Text, account: Account) {
     for kit in account.kits { @serial.add_unique(kit.serial) }
   }
+}
+
+// The code that a reversed payment bought, by its account, its kit's index and its number.
+pub data PaymentIndexes { reversed_code: store.Index<(Text, Int, Int)> }
+
+PaymentIndexes is store.Indexes<Text, Payment> {
+  fn add_keys(edit self, _receipt: Text, payment: Payment) {
+    if payment.reversal is not none and payment.code is some(code) {
+      @reversed_code.add((payment.account, code.kit, code.number))
+    }
+  }
+}
+
+// Whether a payment that has since been reversed bought this code.
+pub fn State.is_reversed(self, account: Str, kit: Int, number: Int) -> Bool {
+  @payments.count_by(it => it.reversed_code, (account, kit, number)) > 0
 }
 
 // The account that has or had this kit, with its id.

@@ -4,7 +4,7 @@ import json { Json }
 import server/http { Request, Response, SignedIn, Staff }
 import server/rules
 import server/verbs { Verbs }
-import /src/account { Purchase, Shillings }
+import /src/account { Account, Purchase, Shillings }
 import /src/ids { AccountId, Receipt }
 import /src/state { database, Payment, State }
 import ./views { AccountView, CodeView }
@@ -22,6 +22,7 @@ pub data Paid is Json {
   reversed: Bool,
   code: CodeView?,
   days_repaid: Int,
+  resend: List<CodeView>,
   account: AccountView,
 }
 
@@ -89,8 +90,15 @@ fn outcome(state: State, receipt: Str, payment: Payment) -> Paid {
     reversed: payment.reversal is not none,
     code: views.code_if_any(state, account, payment.code),
     days_repaid: payment.days_repaid,
+    resend: if payment.days_repaid > 0 { to_resend(state, payment.account, account) } else { [] },
     account: AccountView(state, payment.account, account),
   }
+}
+
+// These may have been texted to a stranger, who paid the wrong account.
+fn to_resend(state: State, id: Str, account: Account) -> List<CodeView> {
+  waiting = views.waiting_codes(state, account.installed())
+  waiting.filter(code => state.is_reversed(id, account.kits.size - 1, code.number))
 }
 
 spec fn Paid.shows_code_of(self, state: State, payment: Payment) -> Bool {

@@ -26,6 +26,7 @@ That reading shows that the first code was skipped, so its reply has a new code 
 | `POST /kits` | office | Registers hardware and its factory secret |
 | `POST /accounts` | office | Sells a kit, for `days` times `daily_price` shillings |
 | `POST /payments` | office | Returns the code that a payment buys. A repeated receipt gets the same code |
+| `POST /payments/:receipt/reversal` | office | Takes a payment back with `{}`, or moves it with `{"to_account":"A2","new_receipt":"R1-M"}` |
 | `POST /accounts/:id/swaps` | office | Installs `{"kit":"SK-2"}`, with an unlock if it's paid off |
 | `POST /kits/:serial/retirement` | office | Moves an old kit's unused days to the new one. Send its final `{"reading":{…}}`, or `{"unused_days":3}` if its display is dead |
 | `POST /kits/:serial/readings` | agents too | Replaces skipped days, and lists the codes `to_type`, in order |

@@ -570,6 +570,79 @@ test "a household whose kit has passed a resent code gets those days from a read
   })
 }
 
+fn move(receipt: Str, to_account: Str, new_receipt: Str) -> Reply {
+  body = json.object().put("to_account", to_account).put("new_receipt", new_receipt)
+  office().post("/payments/{receipt}/reversal", body.finish())
+}
+
+// Runs a scene in which accounts A1 to A4 have kits SK-1 to SK-4, and SK-5 is in stock.
+fn with_accounts(scene: fn()) {
+  with_server(() => {
+    for n in 1..=5 { expect register("SK-{n}").status() == 201 }
+    for n in 1..=4 { expect open("A{n}", "SK-{n}").status() == 201 }
+    scene()
+  })
+}
+
+fn books_of(id: Str) -> List<Int> { books(agent().get("/accounts/{id}"), at: "") }
+
+test "a moved payment can be moved back or reversed, and the first move still repeats" {
+  with_accounts(() => {
+    _ = pay("R1", 350)
+    expect move("R1", "A2", "R2").json_at("moved") == look_up("R2").body
+    expect pay("R2", 350, "A2").status() == 200
+    back = move("R2", "A1", "R3")
+    expect back.int_at("moved.days_repaid") == 7 and numbers(back, "moved.resend") == [1]
+    expect books_of("A1") == [350, 7, 0, 7] and books_of("A2") == [0, 0, 7, 7]
+    expect not reverse("R3").contains("moved")
+
+    again = move("R1", "A2", "R2")
+    expect again.status() == 200 and again.text_at("moved.moved_to") == "R3"
+    expect books_of("A1") == [0, 0, 7, 7] and books_of("A2") == [0, 0, 7, 7]
+  })
+}
+
+test "a reversal gets the first refusal that applies, and changes nothing" {
+  with_accounts(() => {
+    for receipt in ["GONE", "MOVED"] { _ = pay(receipt, 100) }
+    _ = reverse("GONE")
+    _ = move("MOVED", "A2", "NEW")
+    _ = pay("FULL", 1500)
+    receipts = ["GONE", "MOVED", "NEW", "FULL"]
+    before = receipts.map(receipt => look_up(receipt).body)
+
+    for receipt in ["FULL", "GONE", "UNKNOWN", "malformed"] {
+      for body in [
+        `{"to_account":"A9"}`,
+        `{"new_receipt":"FREE"}`,
+        `{"to_account":"a2","new_receipt":"FREE"}`,
+        `{"to_account":"A2","new_receipt":""}`,
+        `{"to_account":null,"new_receipt":null}`,
+        `{"account":"A2","receipt":"FREE"}`,
+      ] {
+        expect office().post("/payments/{receipt}/reversal", body).status() == 400
+      }
+    }
+
+    for receipt in ["UNKNOWN", "full", "R".repeat(4_000)] {
+      expect reverse(receipt).status() == 404
+    }
+
+    expect move("GONE", "A9", "NEW").status() == 404
+    expect refusal(move("GONE", "A1", "NEW")) == "409 already_reversed"
+    expect refusal(move("MOVED", "A3", "NEW")) == "409 already_reversed"
+    expect refusal(move("MOVED", "A2", "FREE")) == "409 already_reversed"
+    expect refusal(move("FULL", "A1", "NEW")) == "409 same_account"
+    for used in receipts {
+      expect refusal(move("FULL", "A2", used)) == "409 receipt_reused"
+    }
+
+    expect refusal(move("FULL", "A2", "FREE")) == "409 unlock_issued"
+    expect receipts.map(receipt => look_up(receipt).body) == before
+    expect look_up("FREE").status() == 404
+  })
+}
+
 // Sends this the same way each time, as a client does that retries.
 fn post_with_key(path: Str, body: Str) -> Reply {
   office().with_header("idempotency-key", "key{path.replace("/", "-")}").post(path, body)
@@ -663,6 +736,7 @@ test "no reply, refusal or log line has a secret, or the check digits of a wrong
       (201, swap_to("SK-2")),
       (422, office().post("/kits/SK-1/retirement", "\{\"reading\":{forged}}")),
       (200, retire_dead("SK-1", 7)),
+      (201, reverse("R1")),
     ]
 
     for (status, reply) in replies { expect reply.status() == status }
@@ -691,6 +765,9 @@ fn set_up_customer(name: Str) -> Customer {
   _ = pay("{id}-R1", 350, id)
   expect kit.enter(pay("{id}-R2", 150, id).text_at("code.digits"))
   expect report(kit).status() == 200
+  expect register("{id}-5").status() == 201 and open("{id}-B", "{id}-5").status() == 201
+  expect move("{id}-R2", "{id}-B", "{id}-R3").status() == 201
+  expect reverse("{id}-R3").status() == 201
   for serial in serials[1..3] { expect swap_to(serial, id).status() == 201 }
   expect retire_dead(serials[1], 0).status() == 200
   Customer { people: [office(), agent()] }

@@ -8,9 +8,9 @@ import ./routes/accounts { NewAccount }
 import ./routes/kits { Codes, PossibleStates, Wanted }
 import ./routes/payments { NewPayment, Paid }
 import ./routes/readings { Outcome, Retirement }
-import ./routes/reversals
+import ./routes/reversals { Reversed }
 import ./routes/views { AccountView }
-import ./state { State }
+import ./state { Reversal, State }
 
 // Every route that uses the stored data, but the one that registers a secret. Add a case for each
 // new one.
@@ -20,7 +20,7 @@ pub type Call =
   | swap_kit(id: Text, serial: Text)
   | take_payment(NewPayment)
   | show_payment(receipt: Text)
-  | reverse_payment(receipt: Text)
+  | reverse_payment(receipt: Text, reversal: Reversal)
   | codes_of(serial: Text, wanted: Wanted)
   | states_of(serial: Text, wanted: Wanted)
   | take_reading(serial: Text, reading: Reading)
@@ -29,6 +29,7 @@ pub type Call =
 type Answer =
   | account(AccountView)
   | paid(Paid)
+  | reversed(Reversed)
   | codes(Codes)
   | states(PossibleStates)
   | outcome(Outcome)
@@ -41,7 +42,8 @@ fn answer(edit state: State, call: Call) -> Answer {
     :swap_kit(id, serial) => Answer.account(accounts.swap_kit(edit state, id, serial))
     :take_payment(new) => Answer.paid(payments.take_payment(edit state, new))
     :show_payment(receipt) => Answer.paid(payments.show_payment(state, receipt))
-    :reverse_payment(receipt) => Answer.paid(reversals.reverse_payment(edit state, receipt))
+    :reverse_payment(receipt, reversal) =>
+      Answer.reversed(reversals.reverse_payment(edit state, receipt, reversal))
     :codes_of(serial, wanted) => Answer.codes(kits.codes_of(state, serial, wanted))
     :states_of(serial, wanted) => Answer.states(kits.states_of(state, serial, wanted))
     :take_reading(serial, reading) =>

@@ -14,7 +14,8 @@ pub data Payment {
 }
 
 // What became of a reversed payment's money.
-pub type Reversal = taken_back
+pub type Reversal = taken_back | moved(Move)
+pub data Move { to_account: Text, new_receipt: Text }
 
 pub type State {
   // by the kit's serial
@@ -123,6 +124,18 @@ pub State is saved_state.Stored {
     kept_totals =
       tx.keeps_rule("an account has paid the sum of its unreversed payments", paid_adds_up)
     proved require kept_totals
+
+    moves_arrive = payments.all_changes(before.payments, (_, _, new_payment) => {
+      payment = new_payment else return true
+      some(:moved(move)) = payment.reversal else return true
+      not before.payments.has(move.new_receipt)
+        and payments.get(move.new_receipt) is some(moved)
+        and moved.account == move.to_account
+        and moved.amount == payment.amount
+    })
+
+    kept_moves = tx.keeps_rule("a move pays the whole amount under its new receipt", moves_arrive)
+    proved require kept_moves
 
     // Neither the code nor the payment's name for it changes afterward, so this holds for good.
     codes_match = payments.all_changes(before.payments, (_, old_payment, new_payment) => {

@@ -2,6 +2,7 @@
 // notice if a rule were weakened.
 import ./account { Plan }
 import ./keypad { Days, Display }
+import ./routes/payments
 
 const plan = Plan { daily_price: 50, days: 30 }
 
@@ -173,6 +174,31 @@ test "an account has paid the sum of its unreversed payments" {
   half = reversed_state()
   expect broken_by(state => state.accounts.put("A1", half.accounts.get("A1") else return)) == rule
   expect broken_by(state => state.payments.put("R1", half.payments.get("R1") else return)) == rule
+}
+
+// Moves the sample's payment to A2 as R2, but pays this, and maybe before the move.
+fn may_move(receipt: Str, id: Str, amount: Shillings, is_paid_earlier: Bool) -> Bool {
+  var before = sample_state()
+  for other in ["A2", "A3"] { before.accounts.insert(other, Account(plan, "KIT-{other}")) }
+  if is_paid_earlier { _ = payments.credit(edit before, receipt, id, amount) }
+  broken = broken_from(before, state => {
+    take_back(edit state)
+    move = Move { to_account: "A2", new_receipt: "R2" }
+    expect state.payments.update("R1", payment => { payment.reversal = :moved(move) })
+    if not is_paid_earlier { _ = payments.credit(edit state, receipt, id, amount) }
+  })
+
+  expect broken is none or broken == "a move pays the whole amount under its new receipt"
+  broken is none
+}
+
+test may_move {
+  "R2", "A2", 100, false => true
+  "R2", "A2", 99, false  => false
+  "R2", "A2", 101, false => false
+  "R2", "A3", 100, false => false
+  "R3", "A2", 100, false => false
+  "R2", "A2", 100, true  => false
 }
 
 // Pays this much while two days are advanced, and saves a payment that says this.

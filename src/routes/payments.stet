@@ -20,6 +20,7 @@ pub data Paid is Json {
   receipt: Text,
   amount: Int,
   reversed: Bool,
+  moved_to: Text?,
   code: CodeView?,
   days_repaid: Int,
   resend: List<CodeView>,
@@ -61,12 +62,18 @@ pub fn take_payment(edit state: State, new: NewPayment) -> Paid {
     return outcome(state, new.receipt, earlier)
   }
 
-  var account = error.found(state.accounts.get(new.account))
-  Purchase { days_repaid, code } = account.pay(new.amount)
-  payment = Payment { account: new.account, amount: new.amount, code, days_repaid }
-  state.accounts.put(new.account, account)
-  state.payments.insert(new.receipt, payment)
+  payment = credit(edit state, new.receipt, new.account, new.amount)
   outcome(state, new.receipt, payment)
+}
+
+// Saves a payment whose receipt is new.
+pub fn credit(edit state: State, receipt: Str, id: Str, amount: Shillings) -> Payment {
+  var account = error.found(state.accounts.get(id))
+  Purchase { days_repaid, code } = account.pay(amount)
+  payment = Payment { account: id, amount, code, days_repaid }
+  state.accounts.put(id, account)
+  state.payments.insert(receipt, payment)
+  payment
 }
 
 fn show(_: SignedIn<Text>, request: Request, receipt: Receipt) -> Paid {
@@ -88,6 +95,7 @@ fn outcome(state: State, receipt: Str, payment: Payment) -> Paid {
     receipt,
     amount: payment.amount,
     reversed: payment.reversal is not none,
+    moved_to: if payment.reversal is some(:moved(move)) { move.new_receipt } else { none },
     code: views.code_if_any(state, account, payment.code),
     days_repaid: payment.days_repaid,
     resend: if payment.days_repaid > 0 { to_resend(state, payment.account, account) } else { [] },

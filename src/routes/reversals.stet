@@ -1,10 +1,12 @@
-// The route that takes a payment back.
+// The route that takes a payment back, or moves it to another account.
 import error
+import format { Flat }
 import json { Json }
 import server/http { Request, Response, Staff }
 import server/rules
 import server/verbs { Verbs }
-import /src/state { database, Payment, State }
+import /src/ids { AccountId, Receipt }
+import /src/state { database, Move, Payment, Reversal, State }
 import ./payments { Paid }
 import ./views { refused }
 
@@ -12,26 +14,62 @@ pub fn add_routes(edit router: http.Router<Text>) {
   router.write("POST /payments/:receipt/reversal", reverse)
 }
 
-data NewReversal is Json {}
+// Nulls are refused, so that a move whose fields weren't filled in doesn't just take the money.
+data NewReversal { to_account: AccountId?, new_receipt: Receipt? }
+NewReversal is Json { null_is_none = false }
+
+pub data Reversed is Json { payment: Flat<Paid>, moved: Paid? }
 
 // A reversal is safe to repeat, so it ignores an idempotency key, as a payment does. The receipt is
 // any text, so that a bad body is refused before a bad receipt is.
-fn reverse(caller: Staff<Text>, request: Request, receipt: Str, _body: NewReversal) -> Response {
+fn reverse(caller: Staff<Text>, request: Request, receipt: Str, body: NewReversal) -> Response {
+  reversal: Reversal = match (body.to_account, body.new_receipt) {
+    (none, none) => :taken_back
+    (some(to_account), some(new_receipt)) => :moved(Move { to_account, new_receipt })
+    else => fail error.bad_request("Send both to_account and new_receipt, or neither.")
+  }
+
   author = rules.staff(caller).ignore_idempotency_key()
   database.write(request, author, (state, _) => {
     status: u16 = if state.payments.get(receipt)?.reversal is none { 201 } else { 200 }
-    http.json_of(status, reverse_payment(edit state, receipt))
+    http.json_of(status, reverse_payment(edit state, receipt, reversal))
   })
 }
 
-pub fn reverse_payment(edit state: State, receipt: Str) -> Paid {
+pub fn reverse_payment(edit state: State, receipt: Str, reversal: Reversal) -> Reversed {
   payment = error.found(state.payments.get(receipt))
+  if reversal is :moved(move) { _ = error.found(state.accounts.get(move.to_account)) }
   if payment.reversal is none {
-    var account = state.accounts.get(payment.account) else panic("an account is never removed")
-    account.reverse(payment.amount) catch refusal { fail refused(refusal) }
-    state.accounts.put(payment.account, account)
-    state.payments.put(receipt, Payment { ..payment, reversal: :taken_back })
+    carry_out(edit state, receipt, payment, reversal)
+  } else if payment.reversal != reversal {
+    fail error.conflict("That payment was reversed in another way.", code: "already_reversed")
   }
 
-  payments.show_payment(state, receipt)
+  Reversed {
+    payment: Flat(payments.show_payment(state, receipt)),
+    moved: match reversal {
+      :taken_back => none
+      :moved(move) => payments.show_payment(state, move.new_receipt)
+    },
+  }
+}
+
+fn carry_out(edit state: State, receipt: Str, payment: Payment, reversal: Reversal) {
+  if reversal is :moved(move) {
+    if move.to_account == payment.account {
+      fail error.conflict("The payment is already on that account.", code: "same_account")
+    }
+
+    if state.payments.has(move.new_receipt) {
+      fail error.conflict("That receipt was for another payment.", code: "receipt_reused")
+    }
+  }
+
+  var account = state.accounts.get(payment.account) else panic("an account is never removed")
+  account.reverse(payment.amount) catch refusal { fail refused(refusal) }
+  state.accounts.put(payment.account, account)
+  state.payments.put(receipt, Payment { ..payment, reversal })
+  if reversal is :moved(move) {
+    _ = payments.credit(edit state, move.new_receipt, move.to_account, payment.amount)
+  }
 }

@@ -10,13 +10,15 @@ import ./hardware { Hardware, secret_of }
 
 with scenarios
 
-fn with_server(scene: fn()) {
+fn with_server(scene: fn()) { with_server_on([], scene) }
+
+fn with_server_on(files: [(Str, [u8])], scene: fn()) {
   tokens = [
     "OFFICE_TOKENS=olive:olive-0123456789abcdef",
     "AGENT_TOKENS=amos:amos-0123456789abcdef,beth:beth-0123456789abcdef",
   ]
 
-  scenarios.run(main, settings: tokens, scene)
+  scenarios.run(main, settings: tokens, files: files, scene)
 }
 
 fn signed_in(name: Str) -> TestClient {
@@ -640,6 +642,119 @@ test "a reversal gets the first refusal that applies, and changes nothing" {
     expect refusal(move("FULL", "A2", "FREE")) == "409 unlock_issued"
     expect receipts.map(receipt => look_up(receipt).body) == before
     expect look_up("FREE").status() == 404
+  })
+}
+
+fn move_to_the_right_account() {
+  digits = pay("R1", 350).text_at("code.digits")
+  moved = move("R1", "A2", "R1-M")
+  expect moved.status() == 201 and moved.json_at("reversed") == "true"
+  expect moved.text_at("moved_to") == "R1-M" and moved.text_at("code.digits") == digits
+  expect digits.starts_with("0001 0007 ") and moved.text_at("moved.code.kit") == "SK-2"
+  expect books(moved) == [0, 0, 7, 7] and moved.int_at("account.shillings.owed") == 1500
+  expect moved.text_at("moved.code.digits").starts_with("0001 0007 ")
+  expect books(moved, at: "moved.account.") == [350, 7, 0, 7]
+
+  again = move("R1", "A2", "R1-M")
+  expect again.status() == 200 and again.body == moved.body
+  expect refusal(reverse("R1")) == "409 already_reversed"
+  reported = pay("R1", 350)
+  expect reported.status() == 200 and reported.json_at("reversed") == "true"
+  expect reported.text_at("code.digits") == digits and books(reported) == [0, 0, 7, 7]
+  expect look_up("R1").body == reported.body
+}
+
+fn repay_the_advance() {
+  part = pay("R2", 150)
+  expect not part.contains(`"code":`) and part.int_at("days_repaid") == 3
+  expect numbers(part, "resend") == [1] and part.int_at("account.days_advanced") == 4
+  rest = pay("R3", 300)
+  expect rest.int_at("days_repaid") == 4 and numbers(rest, "resend") == [1]
+  expect rest.text_at("code.digits").starts_with("0002 0002 ") and books(rest) == [450, 9, 0, 9]
+  again = pay("R2", 150)
+  expect again.int_at("days_repaid") == 3 and not again.contains(`"code":`)
+}
+
+fn cancel_by_a_reading() {
+  var kit = Hardware { serial: "SK-2" }
+  expect kit.enter(pay("R4", 100, "A2").text_at("code.digits"))
+  expect kit.last_code == 2 and kit.total_days == 2
+  expect pay("R5", 150, "A2").text_at("code.digits").starts_with("0003 0003 ")
+  expect reverse("R5").int_at("account.days_advanced") == 3
+  outcome = report(kit)
+  expect outcome.int_at("days_replaced") == 7 and outcome.int_at("days_cancelled") == 3
+  expect outcome.text_at("replacement.digits").starts_with("0004 0004 ")
+  expect numbers(outcome, "to_type") == [3, 4] and books(outcome) == [450, 9, 0, 7]
+  expect outcome.json_at("account.days") == `{"issued":16,"used":2,"waiting":7,"replaced":7}`
+}
+
+fn cancel_by_a_retirement() {
+  expect not pay("R6", 30, "A3").contains(`"code":`)
+  expect pay("R7", 30, "A3").text_at("code.digits").starts_with("0001 0001 ")
+  expect books(reverse("R6")) == [30, 0, 1, 1]
+  expect swap_to("SK-5", "A3").status() == 201
+  outcome = retire_dead("SK-3", 1)
+  expect outcome.int_at("days_replaced") == 1 and outcome.int_at("days_cancelled") == 1
+  expect not outcome.contains("replacement") and books(outcome) == [30, 0, 0, 0]
+}
+
+fn keep_the_unlock() {
+  expect pay("R8", 1000, "A4").text_at("code.digits").starts_with("0001 0020 ")
+  expect reverse("R8").int_at("account.days_advanced") == 20
+  full = pay("R9", 1500, "A4")
+  expect full.int_at("days_repaid") == 20 and numbers(full, "resend") == [1]
+  expect full.text_at("code.digits").starts_with("0002 9999 ")
+  expect full.int_at("account.days_covered_by_unlock") == 10 and books(full) == [1500, 30, 0, 20]
+  _ = pay("R10", 1500, "A4")
+  reversed = reverse("R9")
+  expect reversed.status() == 201 and books(reversed) == [1500, 30, 0, 20]
+  expect reversed.int_at("account.shillings.overpaid") == 0
+  expect reversed.json_at("account.unlock") == full.json_at("code")
+  expect refusal(reverse("R10")) == "409 unlock_issued"
+}
+
+fn refuse_and_restart() {
+  expect office().post("/payments/R2/reversal", `{"to_account":"A2"}`).status() == 400
+  expect move("R2", "A9", "R2-M").status() == 404
+  expect refusal(move("R2", "A1", "R2-M")) == "409 same_account"
+  expect refusal(move("R2", "A2", "R1-M")) == "409 receipt_reused"
+  expect agent().post("/payments/R2/reversal", `{}`).status() == 403
+  kill()
+  start([])
+  expect look_up("R2").json_at("reversed") == "false" and numbers(look_up("R2"), "resend") == [1]
+  expect look_up("R2-M").status() == 404 and shown("shillings.paid") == 450
+  expect move("R1", "A2", "R1-M").status() == 200
+}
+
+test "the office corrects payments on four accounts" {
+  with_accounts(() => {
+    move_to_the_right_account()
+    repay_the_advance()
+    cancel_by_a_reading()
+    cancel_by_a_retirement()
+    keep_the_unlock()
+    refuse_and_restart()
+  })
+}
+
+// What the last release without reversals saved, once R1 had paid 350 to A1. The zeros at the end
+// of its journal are left out.
+const old_state_0: [u8] = embed "before_reversals/state.0"
+const old_state_1: [u8] = embed "before_reversals/state.1"
+const old_state_end: [u8] = embed "before_reversals/state.end"
+
+test "a payment from before there were reversals can be reversed" {
+  files: [(Str, [u8]); 3] = [
+    ("data/state.0", old_state_0),
+    ("data/state.1", old_state_1),
+    ("data/state.end", old_state_end),
+  ]
+
+  with_server_on(files, () => {
+    old_payment = look_up("R1")
+    expect old_payment.int_at("days_repaid") == 0 and books(old_payment) == [350, 7, 0, 7]
+    expect old_payment.text_at("code.digits") == "0001 0007 2877 6916"
+    expect books(reverse("R1")) == [0, 0, 7, 7]
   })
 }
 

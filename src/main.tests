@@ -645,6 +645,49 @@ test "a reversal gets the first refusal that applies, and changes nothing" {
   })
 }
 
+test "when different reversals of one payment arrive together, only one is carried out" {
+  with_accounts(() => {
+    _ = pay("R1", 350)
+    replies = simulate(only: [], () => tasks.map_index(3, i => if i == 0 {
+      reverse("R1")
+    } else {
+      move("R1", "A{i + 1}", "M{i}")
+    }))
+
+    expect replies.map(reply => reply.status()).sorted() == [201, 409, 409]
+    expect books_of("A1") == [0, 0, 7, 7]
+    for i in 1..3 {
+      expect books_of("A{i + 1}")[0] == if replies[i].status() == 201 { 350 } else { 0 }
+    }
+  })
+}
+
+test "a move that races a payment for its new receipt happens whole or not at all" {
+  with_accounts(() => {
+    _ = pay("R1", 350)
+    replies = simulate(only: [], () => tasks.map_index(2, i => if i == 0 {
+      move("R1", "A2", "R2")
+    } else {
+      pay("R2", 100, "A3")
+    }))
+
+    expect replies.map(reply => reply.status()).sorted() == [201, 409]
+    expect ["A1", "A2", "A3"].map(id => books_of(id)[0])
+      == if replies[0].status() == 201 { [0, 350, 0] } else { [350, 0, 100] }
+  })
+}
+
+test "whatever fails, a move is saved whole or not at all, and a retry doesn't move it twice" {
+  with_accounts(() => {
+    _ = pay("R1", 350)
+    first = simulate(() => move("R1", "A2", "R2"))
+    expect books_of("A1")[0] + books_of("A2")[0] == 350
+    again = move("R1", "A2", "R2")
+    if first.end is :status(201) { expect again.status() == 200 and again.body == first.body }
+    expect books_of("A1") == [0, 0, 7, 7] and books_of("A2") == [350, 7, 0, 7]
+  })
+}
+
 fn move_to_the_right_account() {
   digits = pay("R1", 350).text_at("code.digits")
   moved = move("R1", "A2", "R1-M")
@@ -787,6 +830,16 @@ test "a request that repeats an idempotency key doesn't get a settled code's dig
   })
 }
 
+test "a reversal that repeats an idempotency key is shown as things stand" {
+  with_account(() => {
+    kit = kit_that_skipped_a_week()
+    expect post_with_key("/payments/B0/reversal", `{}`).contains("digits")
+    expect report(kit).int_at("days_cancelled") == 7
+    again = post_with_key("/payments/B0/reversal", `{}`)
+    expect again.status() == 200 and not again.contains("digits")
+  })
+}
+
 // Sells SK-1 with the secret of the hardware that's called `name`, and has its one code settled.
 fn sell_with_secret_of(name: Str) -> Reply {
   expect register_with("SK-1", codec.hex(secret_of(name))).status() == 201
@@ -899,39 +952,94 @@ type Household {
   handed_back: Size = 0,  // The oldest kits go back first.
   messages: List<Text> = [],
   paid: Int = 0,
+  advanced: Int = 0,
+  payments: List<Sent> = [],
+  read_at: Int = 0,  // The last code of the kit in the house, when it was last read.
 }
+
+// `code` is the number of the code that it bought, if that's for the kit in the house.
+data Sent { amount: Int, code: Int?, is_reversed: Bool = false }
 
 type Installment = Int where 1 <= it <= 400
 type Pick = Int where 0 <= it <= 7
-type Event = pays(Installment) | types(Pick) | has_kit_read(Pick) | gets_new_kit | hands_back_kit
+
+type Event =
+  | pays(Installment)
+  | is_reversed(Pick)
+  | types(Pick)
+  | has_kit_read(Pick)
+  | gets_new_kit
+  | hands_back_kit
 
 fn Household.receive(edit self, reply: Reply, field: Str) {
   expect reply.status() is 200 | 201
   if reply.body.contains("\"{field}\":") { @messages.push(reply.text_at("{field}.digits")) }
 }
 
+fn Household.days_bought(self) -> Int { min(@paid / 50, 30) }
+
+fn Household.make_payment(edit self, amount: Int) {
+  had = @days_bought()
+  @paid += amount
+  repaid = min(@days_bought() - had, @advanced)
+  @advanced -= repaid
+  reply = pay("R{@payments.size}", amount)
+  @receive(reply, "code")
+  expect reply.int_at("days_repaid") == repaid
+  has_code = @days_bought() - had > repaid
+  expect reply.contains(`"code":`) == has_code
+
+  reversed = @payments.filter(sent => sent.is_reversed).filter_map(sent => sent.code)
+  expect numbers(reply, "resend") == reversed.filter(number => repaid > 0 and number > @read_at)
+  @payments.push(Sent { amount, code: if has_code { reply.int_at("code.number") } else { none } })
+}
+
+fn Household.lose_payment(edit self, index: Int) {
+  sent = @payments.get(index) else return
+  reply = reverse("R{index}")
+  if sent.is_reversed {
+    expect reply.status() == 200
+  } else if @paid >= 1500 and @paid - sent.amount < 1500 {
+    expect refusal(reply) == "409 unlock_issued"
+  } else {
+    expect reply.status() == 201
+    had = @days_bought()
+    @paid -= sent.amount
+    @advanced += had - @days_bought()
+    @payments[index].is_reversed = true
+  }
+}
+
+fn Household.receive_replacement(edit self, reply: Reply) {
+  @receive(reply, "replacement")
+  cancelled = min(reply.int_at("days_replaced"), @advanced)
+  expect reply.int_at("days_cancelled") == cancelled
+  @advanced -= cancelled
+}
+
 fn Household.live_through(edit self, event: Event) {
   match event {
-    :pays(amount) => {
-      @paid += amount
-      @receive(pay("R{@paid}", amount), "code")
-    }
+    :pays(amount) => @make_payment(amount)
+    :is_reversed(age) => @lose_payment(@payments.size - 1 - age)
     :types(age) => {
       digits = @messages.get(@messages.size - 1 - age) else return
       for edit kit in @kits[@handed_back..] { _ = kit.enter(digits) }
     }
     :has_kit_read(pick) => {
-      kept = @kits[@handed_back..]
-      @receive(report(kept[pick % kept.size]), "replacement")
+      index = @handed_back + pick % (@kits.size - @handed_back)
+      @receive_replacement(report(@kits[index]))
+      if index == @kits.size - 1 { @read_at = @kits[index].last_code }
     }
     :gets_new_kit => {
       serial = "NEW-{@kits.size}"
       expect register(serial).status() == 201
       @receive(swap_to(serial), "unlock")
       @kits.push(Hardware { serial })
+      @read_at = 0
+      for edit sent in @payments { sent.code = none }
     }
     :hands_back_kit => if @handed_back < @kits.size - 1 {
-      @receive(retire(@kits[@handed_back]), "replacement")
+      @receive_replacement(retire(@kits[@handed_back]))
       @handed_back += 1
     }
   }
@@ -957,10 +1065,12 @@ test "whatever a household does, it gets what it paid for and no more" (events: 
     for event in events {
       home.live_through(event)
       kits = home.after_typing_everything()
-      expect kits.sum(kit => kit.total_days) <= home.paid / 50
+      expect kits.sum(kit => kit.total_days) <= home.paid / 50 + home.advanced
       expect kits.any(kit => kit.is_unlocked) == (home.paid >= 1500)
+      expect books_of("A1")[..3] == [home.paid, home.days_bought(), home.advanced]
     }
 
+    if home.advanced > 0 { home.make_payment(50 * home.advanced) }
     while home.handed_back < home.kits.size - 1 { home.live_through(:hands_back_kit) }
     home.live_through(:has_kit_read(0))
     kits = home.after_typing_everything()

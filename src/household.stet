@@ -1,5 +1,6 @@
 // A household's real kits beside the service's account of them, through any history of payments,
-// typing, readings, swaps and retirements. The server never calls this. It's here to be proved.
+// reversals, typing, readings, swaps and retirements. The server never calls this. It's here to be
+// proved.
 part household_proofs
 
 import ./account { Account, Plan, Shillings }
@@ -36,7 +37,14 @@ fn RealKit.enter(edit self, number: Size, code: Code) {
 fn Memory.display(self) -> Display { Display { last_code: @last_code, total_days: @total_days } }
 
 // Every method has to keep these claims, so they hold after any history.
-pub type Household { pub readonly account: Account, pub readonly kits: List<RealKit> }
+pub type Household {
+  pub readonly account: Account,
+  pub readonly kits: List<RealKit>,
+  pub readonly most_paid: Size = 0,  // The most that its account has ever stood at.
+}
+  claim @account.paid <= @most_paid
+  claim @account.paid / @account.plan.daily_price + @account.advanced
+    <= @most_paid / @account.plan.daily_price
   claim @kits.size == @account.kits.size
   claim every at in 0..@kits.size { is_tracked(@kits[at], @account.kits[at]) }
 
@@ -44,7 +52,16 @@ pub fn Household.new(plan: Plan, serial: Str) -> Household {
   Household { account: Account(plan, serial), kits: [RealKit()] }
 }
 
-pub fn Household.pays(edit self, amount: Shillings) { _ = @account.pay(amount) }
+pub fn Household.pays(edit self, amount: Shillings) {
+  _ = @account.pay(amount)
+  @most_paid = max(@most_paid, @account.paid)
+}
+
+pub fn Household.has_money_reversed(edit self, amount: Shillings) {
+  require amount <= @account.paid
+
+  @account.reverse(amount)
+}
 
 pub fn Household.gets_new_kit(edit self, serial: Str) {
   @account.swap(serial)
@@ -90,10 +107,14 @@ pub fn Household.hands_back(edit self, index: Size, is_display_dead: Bool) {
   _ = @account.retire(index, last)
 }
 
-// No household ever has more days than it has paid for, or an unlock before it has paid in full.
+// No household ever has more days than it has paid for or been advanced, or an unlock before it has
+// paid in full. However often it pays and is reversed, it can't pile up more days than its account
+// once held the money for.
 pub proof fn nothing_is_free(home: Household) {
   spec plan = home.account.plan
-  claim home.kits.sum(kit => kit.now().total_days) * plan.daily_price <= home.account.paid
+  spec days = home.kits.sum(kit => kit.now().total_days)
+  claim (days - home.account.advanced) * plan.daily_price <= home.account.paid
+  claim days * plan.daily_price <= home.most_paid
   claim every kit in home.kits {
     if kit.now().is_unlocked { home.account.paid >= plan.daily_price * plan.days }
   }
@@ -111,10 +132,12 @@ pub fn Household.catches_up(edit self) {
   require every at in 0..@kits.size - 1 { @account.kits[at].is_retired }
   claim never panics except [total_replaced]
   claim succeeds and @account.paid == old @account.paid
+  claim @account.advanced <= old @account.advanced
   claim if @account.paid >= @account.plan.daily_price * @account.plan.days {
     @kits[@kits.size - 1].now().is_unlocked
   } else {
-    @kits.sum(kit => kit.now().total_days) == @account.paid / @account.plan.daily_price
+    @kits.sum(kit => kit.now().total_days)
+      == @account.paid / @account.plan.daily_price + @account.advanced
   }
 
   index = @kits.size - 1

@@ -18,6 +18,7 @@ type Installment = Int where 1 <= it <= 400
 
 type Event =
   | pays(Installment)
+  | has_money_reversed(Installment)
   | types(kit: Pick, age: Pick)
   | has_kit_read(kit: Pick, age: Pick)
   | gets_new_kit
@@ -27,6 +28,9 @@ fn Household.live_through(edit self, event: Event) {
   in_use = List.filled_by(@kits.size, at => at).filter(at => not @account.kits[at].is_retired)
   match event {
     :pays(amount) => @pays(amount)
+    :has_money_reversed(amount) => if amount <= @account.paid {
+      @has_money_reversed(amount) catch :unlock_issued {}
+    }
     :types(pick, age) => {
       index = in_use[pick % in_use.size]
       number = @account.kits[index].codes.size - age
@@ -47,8 +51,10 @@ test "any history runs to its end" (events: List<Event>) {
   var home = new_home()
   for amount in [50, 100, 50, 150, 100, 50, 200] { home.pays(amount) }
   for event in events { home.live_through(event) }
-  expect home.kits.sum(kit => kit.now().total_days) <= home.account.paid / 50
+  expect home.kits.sum(kit => kit.now().total_days)
+    <= home.account.paid / 50 + home.account.advanced
 
+  if home.account.advanced > 0 { home.pays(50 * home.account.advanced) }
   for _ in 1..home.kits.size { home.live_through(:hands_back(0, false)) }
   home.catches_up()
   if home.account.paid >= 1500 {

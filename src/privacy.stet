@@ -10,7 +10,7 @@ import ./routes/payments { NewPayment, Paid }
 import ./routes/readings { Outcome, Retirement }
 import ./routes/reversals { Reversed }
 import ./routes/views { AccountView }
-import ./state { Reversal, State }
+import ./state { Payment, Reversal, State }
 
 // Every route that uses the stored data, but the one that registers a secret. Add a case for each
 // new one.
@@ -126,6 +126,20 @@ proof fn outcomes_agree(
 
   claim if Outcome(state, id, account, before, replacement) returns first
       and Outcome(twin, id, account, before, replacement) returns second {
+    identical(first, second)
+  }
+}
+
+proof fn payments_agree(state: State, twin: State, receipt: Str, payment: Payment) {
+  about same_waiting_digits(state, twin),
+    payments.outcome(state, receipt, payment),
+    payments.outcome(twin, receipt, payment)
+
+  require same_waiting_digits(state, twin)
+  require identical(state.accounts, twin.accounts) and identical(state.payments, twin.payments)
+
+  claim if payments.outcome(state, receipt, payment) returns first
+      and payments.outcome(twin, receipt, payment) returns second {
     identical(first, second)
   }
 }

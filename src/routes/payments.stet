@@ -51,7 +51,7 @@ pub fn take_payment(edit state: State, new: NewPayment) -> Paid {
     state.payments.row(new.receipt) is some(saved)
       and saved.account == new.account
       and saved.amount == new.amount
-      and result.shows_code_of(state, saved)
+      and result.shows(state, saved)
   }
 
   if state.payments.get(new.receipt) is some(earlier) {
@@ -83,13 +83,13 @@ fn show(_: SignedIn<Text>, request: Request, receipt: Receipt) -> Paid {
 pub fn show_payment(state: State, receipt: Str) -> Paid {
   claim succeeds == state.payments.has(receipt)
   claim if succeeds {
-    state.payments.row(receipt) is some(saved) and result.shows_code_of(state, saved)
+    state.payments.row(receipt) is some(saved) and result.shows(state, saved)
   }
 
   outcome(state, receipt, error.found(state.payments.get(receipt)))
 }
 
-fn outcome(state: State, receipt: Str, payment: Payment) -> Paid {
+pub fn outcome(state: State, receipt: Str, payment: Payment) -> Paid {
   account = state.accounts.get(payment.account) else panic("an account is never removed")
   Paid {
     receipt,
@@ -107,6 +107,13 @@ fn outcome(state: State, receipt: Str, payment: Payment) -> Paid {
 fn to_resend(state: State, id: Str, account: Account) -> List<CodeView> {
   waiting = views.waiting_codes(state, account.installed())
   waiting.filter(code => state.is_reversed(id, account.kits.size - 1, code.number))
+}
+
+pub spec fn Paid.shows(self, state: State, payment: Payment) -> Bool {
+  @amount == payment.amount
+    and @reversed == (payment.reversal is not none)
+    and @days_repaid == payment.days_repaid
+    and @shows_code_of(state, payment)
 }
 
 spec fn Paid.shows_code_of(self, state: State, payment: Payment) -> Bool {

@@ -37,6 +37,25 @@ fn reverse(caller: Staff<Text>, request: Request, receipt: Str, body: NewReversa
 }
 
 pub fn reverse_payment(edit state: State, receipt: Str, reversal: Reversal) -> Reversed {
+  claim succeeds == may_reverse(old state, receipt, reversal)
+
+  // A refusal or a repeat changes nothing.
+  claim if fails or (old state).payments.row(receipt)?.reversal is not none {
+    identical(state, old state)
+  }
+
+  claim if succeeds {
+    state.payments.row(receipt) is some(saved)
+      and saved.reversal == reversal
+      and result.payment.value.shows(state, saved)
+  }
+
+  claim if succeeds and reversal is :moved(move) {
+    state.payments.row(move.new_receipt) is some(saved)
+      and result.moved is some(moved)
+      and moved.shows(state, saved)
+  }
+
   payment = error.found(state.payments.get(receipt))
   if reversal is :moved(move) { _ = error.found(state.accounts.get(move.to_account)) }
   if payment.reversal is none {
@@ -46,12 +65,17 @@ pub fn reverse_payment(edit state: State, receipt: Str, reversal: Reversal) -> R
   }
 
   Reversed {
-    payment: Flat(payments.show_payment(state, receipt)),
+    payment: Flat(saved_outcome(state, receipt)),
     moved: match reversal {
       :taken_back => none
-      :moved(move) => payments.show_payment(state, move.new_receipt)
+      :moved(move) => saved_outcome(state, move.new_receipt)
     },
   }
+}
+
+fn saved_outcome(state: State, receipt: Str) -> Paid {
+  payment = state.payments.get(receipt) else panic("a reversal saves the payments that it names")
+  payments.outcome(state, receipt, payment)
 }
 
 fn carry_out(edit state: State, receipt: Str, payment: Payment, reversal: Reversal) {
@@ -72,4 +96,18 @@ fn carry_out(edit state: State, receipt: Str, payment: Payment, reversal: Revers
   if reversal is :moved(move) {
     _ = payments.credit(edit state, move.new_receipt, move.to_account, payment.amount)
   }
+}
+
+spec fn may_reverse(state: State, receipt: Str, reversal: Reversal) -> Bool {
+  payment = state.payments.row(receipt) else return false
+  if reversal is :moved(move) and not state.accounts.has(move.to_account) { return false }
+  if payment.reversal is some(earlier) { return earlier == reversal }
+  if reversal is :moved(move)
+      and (move.to_account == payment.account or state.payments.has(move.new_receipt)) {
+    return false
+  }
+
+  account = state.accounts.row(payment.account) else return false
+  price = account.plan.daily_price * account.plan.days
+  account.paid < price or account.paid - payment.amount >= price
 }

@@ -1,5 +1,8 @@
 #!/usr/bin/env python3
-"""Takes the built server through the longest plan, paid a day at a time and read only at the end."""
+"""Takes the built server through the longest plan, paid a day at a time and read only at the end.
+
+Then it does that for a second account, moves all of its payments away, and moves one back.
+"""
 import hmac
 import http.client
 import json
@@ -47,7 +50,7 @@ def start():
     return server
 
 
-def call(path, body=None):
+def call(path, body=None, is_timed=True):
     began = time.monotonic()
     connection = http.client.HTTPConnection("127.0.0.1", int(os.environ["PORT"]), timeout=30)
     headers = {"authorization": f"Bearer {TOKEN}", "content-type": "application/json"}
@@ -56,13 +59,19 @@ def call(path, body=None):
     reply = json.load(response)
     connection.close()
     assert response.status in (200, 201), (path, response.status, reply)
-    if path != "/payments":
+    if is_timed:
         print(f"{path}: {time.monotonic() - began:.3f} s")
     return reply
 
 
-def pay_for_day(day):
-    return call("/payments", {"receipt": f"R{day}", "account": "A1", "amount": 10**8})["code"]["digits"]
+def pay_for_day(day, account="A1"):
+    payment = {"receipt": f"{account}-{day}", "account": account, "amount": 10**8}
+    return call("/payments", payment, is_timed=False)["code"]["digits"]
+
+
+def move(receipt, account, is_timed=True):
+    body = {"to_account": account, "new_receipt": f"{receipt}-M"}
+    return call(f"/payments/{receipt}/reversal", body, is_timed)
 
 
 server = start()
@@ -95,6 +104,20 @@ try:
     assert second.is_unlocked
     account = call("/kits/SK-1/retirement", {"reading": first.reading()})["account"]
     assert account["days"]["used"] == DAYS - 1 and account["days_covered_by_unlock"] == 1
+
+    third = Kit("SK-3")
+    call("/accounts", {"id": "A2", "kit": "SK-3", "daily_price": 10**8, "days": DAYS})
+    codes = [pay_for_day(day, "A2") for day in range(1, DAYS)]
+    for day in reversed(range(1, DAYS)):
+        account = move(f"A2-{day}", "A1", is_timed=day == 1)["account"]
+    assert account["days_advanced"] == DAYS - 1
+
+    repaid = move("A2-1-M", "A2")["moved"]
+    assert [code["digits"] for code in repaid["resend"]] == codes
+    assert call("/payments/A2-1-M-M") == repaid
+    assert third.enter(codes[4])
+    outcome = call("/kits/SK-3/readings", third.reading())
+    assert outcome["days_cancelled"] == 4 and outcome["account"]["days_advanced"] == DAYS - 6
 finally:
     server.kill()
     server.wait()

@@ -39,7 +39,23 @@ Both lists take `from` (a code's number) and `limit`, and return the `next` page
 
 A day is *used* once a kit is known to have accepted it, *waiting* while it may still be accepted,
 and *replaced* once it can't be. So `issued = used + waiting + replaced`, and
-`days_bought = used + waiting + days_covered_by_unlock`. The last is 0 until the kit is paid off.
+`days_bought + days_advanced = used + waiting + days_covered_by_unlock`. The last is 0 until the kit
+is paid off.
+
+## Reversals
+
+An offline kit can't be told to refuse a code, so a reversal leaves every code as it was. The days
+that it takes off `days_bought` are added to `days_advanced`. A later payment repays those first
+(`days_repaid`), and days that a reading or a retirement would replace cancel them first
+(`days_cancelled`). The code has only the rest, and there's none if no days are left. The payment that
+reaches the price still gets the unlock.
+
+If a payment repaid any days, text the household its `resend` codes, in order, before its own. They're
+the codes of reversed payments that are still waiting on the kit in the house, and may have gone to a
+stranger.
+
+A reversal answers with the payment's reply, which has `reversed` and, for a move, `moved_to`. A move
+adds the new payment's reply as `moved`. That's an ordinary payment, which can be reversed in turn.
 
 ## The kit
 
@@ -51,6 +67,9 @@ big-endian, modulo 10^8.
 
 ## Known limits
 
+- An unlock is for good. So a reversal gets 409 `unlock_issued` if the account is paid in full and
+  would no longer be, even if it was a stranger's payment that paid it off.
+- A household whose kit has already passed a resent code needs a reading to get those days.
 - The format above is this service's own. Real kits have to match it, or src/keypad.stet has to change.
 - A stolen kit's days wait for good, since it's never handed back. Until a swapped-out kit is retired,
   agents still see its waiting codes, even its unlock.
@@ -60,17 +79,21 @@ big-endian, modulo 10^8.
   since are given again. An estimate needn't match any set of the waiting codes.
 - A swap can't be undone, so after a mistaken one the household needs other hardware.
 - After a restore from an older backup, code numbers are issued again. A kit that took the lost ones
-  refuses the new ones, and its true display may be refused. Sending the lost payments again, in order
-  and before any new ones, gives the same codes only if no replacement or swap was lost with them.
-  Otherwise the kit has to be swapped.
+  refuses the new ones, and its true display may be refused. Sending the lost payments and reversals
+  again, in order and before any new ones, gives the same codes only if no replacement, cancelled day
+  or swap was lost with them. Otherwise the kit has to be swapped.
 - At one wrong guess a minute, a year of guessing at check digits has about one chance in 200 of
   passing an invented reading, which would get a household free days.
 
 ## What's checked, and how
 
 **Proved of an account:**
-- Its days add up to exactly what it paid for. Each payment's code has the days that it bought, or is
-  the unlock if it reached the price.
+- Its days add up to exactly what it paid for plus what's advanced, and it has none advanced once it's
+  paid off.
+- A payment repays advanced days first. Its code has the rest of the days that it bought, or is the
+  unlock if it reached the price. Replaced days cancel advanced ones first in the same way.
+- A reversal changes no kit or code, and advances exactly the days that are no longer bought. It's
+  refused exactly if the account is paid in full and would no longer be.
 - The states worked out from the waiting codes are exactly those that some order of typing leads to,
   and a checked reading of a kit that isn't retired is accepted exactly if it's one of them.
 - A reading leaves the kit settled as its display shows, and only days on settled codes are replaced.
@@ -81,27 +104,36 @@ big-endian, modulo 10^8.
 - An account that's paid in full has an unlock as the last code of its current kit, through any
   swaps. No other account has one.
 
-**Proved of a household,** through any history of payments, typing, swaps, true readings and
-retirements that give the kit's real final state (src/household.stet):
+**Proved of a household,** through any history of payments, reversals, typing, swaps, true readings
+and retirements that give the kit's real final state (src/household.stet):
 - A kit's true display is believed, however late it's reported, unless a later one already has been
   or the kit is retired.
-- Its kits never get more days than it paid for, or an unlock before it has paid in full.
+- Its kits never get more days than it paid for plus what's advanced, or than its account once held
+  the money for. They get no unlock before it has paid in full.
 - Once the old kits are retired, one reading and typing the waiting codes in order gives it exactly
-  the days that it paid for, or unlocks its kit if it has paid in full.
+  the days that it paid for plus any that are still advanced, or unlocks its kit if it has paid in
+  full.
 
 That proof runs the service's own accounts beside a model of the kit above. The model is handed each
 code's number and days, so the digits, the routes and the store are outside it.
 
 **Proved of every route,** and also checked on each change:
-- No payment or secret changes, and an account's total is the sum of its payments.
+- No secret changes, and a payment only changes by being reversed, once.
+- An account's total is the sum of its payments that aren't reversed.
+- A payment is only saved as moved along with a new one for its whole amount, on the account and under
+  the receipt that the move names.
+- No code is issued by a change that leaves days advanced.
 - An account keeps its plan, kits and codes.
 - A settled code stays settled, with the same fate. A kit's used and replaced days never go down, and
   a retired kit never changes.
-- A payment is saved with the code that it bought, which no earlier receipt has.
+- A payment is saved with the days that it repaid and the code that it bought, which no earlier
+  receipt has.
 
 **Proved of the replies:**
-- A repeated receipt changes nothing, and shows the code that was saved with it. That has its digits
-  exactly while it's waiting.
+- A repeated receipt changes nothing, even if it's reversed. A payment's reply shows its saved amount,
+  days repaid and code, and whether it's reversed. The code has its digits exactly while it's waiting.
+- A reversal is accepted exactly if none of its 404s or 409s applies, and is saved as it was asked
+  for. One that's refused or repeated changes nothing.
 - A reading or a final reading is taken only if its check digits pass under that kit's secret.
 - A reply or a refusal depends on a secret only through the digits of waiting codes, and whether the
   check digits that were sent are right (src/privacy.stet). That covers every route but `POST /kits`,
@@ -111,7 +143,7 @@ code's number and days, so the digits, the routes and the store are outside it.
 - No route checks a reading's digits without first charging a try to a rate limit. The try is given
   back only if they were right.
 
-The first three are about the function that does each route's work. They stop short of the handler's
+The first four are about the function that does each route's work. They stop short of the handler's
 few lines around it, the JSON and the log. All of the proofs are about calls that return, but an
 account's readings and retirements are also proved not to panic, short of trillions of codes.
 
@@ -120,11 +152,12 @@ account's readings and retirements are also proved not to panic, short of trilli
 **Only tested:** how digits and check digits are worked out and compared, that the service's window
 is no wider than five codes, which codes are named as skipped, which tokens sign in and which count as
 the office's, how many wrong check digits each caller gets, finding a kit by its serial, that a sale
-or a swap is saved as it was asked for, the unlock and `to_type` in a reply and its other numbers and
-lists, idempotency keys, races, crashes and the largest plan. Tests also look for a secret or the
-right check digits in whole responses and the log, and search for a request that gets a 500. Random
-households type the routes' codes into model kits, and have to end up with just the days that they
-paid for.
+or a swap is saved as it was asked for, which refusal a reversal gets, the unlock, `to_type` and
+`resend` in a reply and its other numbers and lists, idempotency keys, races, crashes, data from before
+there were reversals, and the largest plan. Tests also look for a secret or the right check digits in
+whole responses and the log, and search for a request that gets a 500. Random households type the
+routes' codes into model kits, have payments reversed, and have to end up with just the days that they
+paid for once they've repaid their advance.
 
 **Taken on trust:** that real kits behave as described above, that HMAC-SHA-256 can't be forged, that
 a retired kit is really out of use, and that its last reading or estimate is right. Check digits show

@@ -1,10 +1,10 @@
 # Notes
 
 ## Open questions
-- **Should a reversed payment's code be resent when nothing was advanced?** At 50 a day, I pay 30, a
-  stranger's 30 buys code 1, I pay 30 more, and theirs is reversed. I've still paid for that day, so
-  nothing is advanced or repaid, and no `resend` lists the code. I only get it from a reading or the
-  kit's list of codes.
+- **Should a retired kit ever go back in the house?** The ticket lets a swap take any kit that the
+  account had earlier. But a retired kit's unused days have been replaced while it could still accept
+  their codes, so putting it back would break rules 3 and 7. That swap still gets 409 `kit_taken`, and
+  the office shouldn't retire a kit that it expects back from the workshop.
 
 ## Rules that must always hold
 1. Every whole day that I pay for repays an advanced day or gets me a code. A payment counts once,
@@ -26,6 +26,8 @@
     not at all, so no shilling is lost or counted twice.
 12. No code is issued for days while any remain advanced, and a paid-off account has none advanced.
 13. Once my advance is repaid, I've been given exactly the days that I paid for, and no day twice.
+14. A kit only ever belongs to one household.
+15. Putting my kit back changes nothing that I've paid or owe.
 
 ## Other rules
 - Amounts are whole shillings, up to 100,000,000, and a plan has at most 3,650 days.
@@ -45,9 +47,13 @@
   account; then 409 `already_reversed`, `same_account`, `receipt_reused` and `unlock_issued`.
 - A payment's `days_repaid` never changes, but its `resend` is worked out each time that it's shown.
 - A swapped-out kit's days stay waiting until the office retires it, which is the office's word that
-  the hardware is back or destroyed. If its display is dead, the office says how many to replace.
-- A serial is installed only once, and a secret that another kit has is refused. So refurbished
-  hardware needs a new serial and a new secret.
+  the hardware is out of use for good. If its display is dead, the office says how many to replace.
+- A swap may put back a kit that the account had earlier and hasn't retired, any number of times. It
+  carries on with its own codes and numbers. `kits` lists it once, where it was first installed.
+- A kit that's put back in a paid-off house gets an unlock as its next code, unless it already has one.
+- A swap to the kit in the house gets 409 `kit_taken`, as does a swap or a sale with a kit that another
+  account has or had. A secret that another kit has is refused too. So hardware that's refurbished for
+  another household needs a new serial and a new secret.
 - A reading that's older than the last one is refused, and the same one again changes nothing.
 - Each caller may send 100 wrong check digits, in readings and retirements together, and gets one
   try back each minute. With none left, even a true reading gets 429 `too_many`, with a `retry-after`.

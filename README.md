@@ -70,6 +70,10 @@ big-endian, modulo 10^8.
 - An unlock is for good. So a reversal gets 409 `unlock_issued` if the account is paid in full and
   would no longer be, even if it was a stranger's payment that paid it off.
 - A household whose kit has already passed a resent code needs a reading to get those days.
+- A payment that repaid nothing has an empty `resend`, even if a stranger got one of the household's
+  codes. At 50 a day, I pay 30, a stranger's 30 buys code 1, I pay 30 more, and theirs is reversed.
+  I've still paid for that day, so nothing is advanced or repaid, and I only get the code from a
+  reading or the kit's list of codes.
 - The format above is this service's own. Real kits have to match it, or src/keypad.stet has to change.
 - A stolen kit's days wait for good, since it's never handed back. Until a swapped-out kit is retired,
   agents still see its waiting codes, even its unlock.

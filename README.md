@@ -30,7 +30,7 @@ That reading shows that the first code was skipped, so its reply has a new code 
 | `POST /accounts/:id/swaps` | office | Installs `{"kit":"SK-2"}`, with an unlock if it's paid off |
 | `POST /kits/:serial/retirement` | office | Moves an old kit's unused days to the new one. Send its final `{"reading":{…}}`, or `{"unused_days":3}` if its display is dead |
 | `POST /kits/:serial/readings` | agents too | Replaces skipped days, and lists the codes `to_type`, in order |
-| `GET /accounts/:id` | agents too | Shows the money, the days, the kits and any unlock |
+| `GET /accounts/:id` | agents too | Shows the money, the days, the kits, which one is `installed`, and any unlock |
 | `GET /payments/:receipt` | agents too | Gives a payment's reply as things stand |
 | `GET /kits/:serial/codes` | agents too | Lists codes, to send lost ones again |
 | `GET /kits/:serial/states` | agents too | Lists all that the display could show |

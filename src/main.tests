@@ -397,6 +397,18 @@ fn swap_to(serial: Str, account: Str = "A1") -> Reply {
   office().post("/accounts/{account}/swaps", json.object().put("kit", serial).finish())
 }
 
+fn installed() -> Text { agent().get("/accounts/A1").text_at("installed") }
+
+test "wherever an account is shown, it names the kit in the house" {
+  with_account(() => {
+    expect installed() == "SK-1" and pay("R1", 350).text_at("account.installed") == "SK-1"
+    expect swap_to("SK-2").text_at("installed") == "SK-2" and installed() == "SK-2"
+    for reply in [look_up("R1"), report(Hardware { serial: "SK-1" }), reverse("R1")] {
+      expect reply.text_at("account.installed") == "SK-2"
+    }
+  })
+}
+
 test "the new kit is unlocked, whether the last payment is before or after the swap" {
   pays_first = each(true, false)
   with_account(() => {

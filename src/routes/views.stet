@@ -97,6 +97,7 @@ pub data AccountView is Json {
   days_advanced: Int,
   days_covered_by_unlock: Int,
   days: DayCounts,
+  installed: Text,
   kits: List<KitView>,
   unlock: CodeView?,
 }
@@ -116,6 +117,7 @@ pub fn AccountView.new(state: State, id: Str, account: Account) -> AccountView {
     days_advanced: account.advanced,
     days_covered_by_unlock: account.covered_by_unlock,
     days: count_days(account.kits),
+    installed: installed.serial,
     kits: account.kits.map(kit => KitView(kit)),
     unlock: if account.is_paid_off() {
       CodeView(state, installed, installed.codes.size)

@@ -18,10 +18,11 @@ pub data CodeId { kit: Size, number: Size }
 
 pub type Account {
   pub readonly plan: Plan,
-  pub readonly kits: List<Kit>,  // The last one is in the house.
+  pub readonly kits: List<Kit>,  // In the order that they were first installed.
   pub readonly paid: Size = 0,
   pub readonly covered_by_unlock: Days = 0,  // Days that need no code, since the kit is paid off.
   pub readonly advanced: Days = 0,  // Days that were given for money that has since been reversed.
+  pub readonly returned: Size? = none,  // The index of the kit in the house, if it was put back.
 }
   // The days add up to exactly what was paid for or advanced.
   claim @kits.sum(kit => kit.used + kit.waiting) + @covered_by_unlock
@@ -31,8 +32,11 @@ pub type Account {
   claim @advanced == 0 or @paid / @plan.daily_price + @advanced < @plan.days
 
   // A household that has paid in full has an unlock for the kit in their house.
-  claim @kits.size > 0 and not @kits[@kits.size - 1].is_retired
-  claim if @paid >= @plan.daily_price * @plan.days { @kits[@kits.size - 1].ends_with_unlock() }
+  claim 0 <= (@returned else @kits.size - 1) < @kits.size
+  claim not @kits[@returned else @kits.size - 1].is_retired
+  claim if @paid >= @plan.daily_price * @plan.days {
+    @kits[@returned else @kits.size - 1].ends_with_unlock()
+  }
 
   // Nobody else has one.
   claim if @paid < @plan.daily_price * @plan.days {
@@ -46,10 +50,17 @@ Account is Equal
 
 pub fn Account.new(plan: Plan, serial: Str) -> Account { Account { plan, kits: [Kit(serial)] } }
 
-pub fn Account.installed(self) -> read Kit { @kits[@kits.size - 1] }
+// The index of the kit in the house.
+pub fn Account.in_house(self) -> Size { @returned else @kits.size - 1 }
+
+pub fn Account.installed(self) -> read Kit { @kits[@in_house()] }
+
+pub fn Account.find_kit(self, serial: Str) -> Size? {
+  @kits.find_where(kit => kit.serial == serial)
+}
 
 pub fn Account.index_of(self, serial: Str) -> Size {
-  @kits.find_where(kit => kit.serial == serial) else panic("the kit is another account's")
+  @find_kit(serial) else panic("the kit is another account's")
 }
 
 pub fn Account.is_paid_off(self) -> Bool { @paid >= @plan.price() }
@@ -60,7 +71,7 @@ pub data Purchase { days_repaid: Days, code: CodeId? }
 // Shillings that don't make up a whole day count toward the next.
 pub fn Account.pay(edit self, amount: Shillings) -> Purchase {
   spec bought = (old @plan).days_for(old @paid + amount) - (old @plan).days_for(old @paid)
-  claim @paid == old @paid + amount and @plan == old @plan
+  claim @paid == old @paid + amount and @plan == old @plan and @returned == old @returned
   claim @kits.size == old @kits.size and every at, kit in old @kits { @leaves_alone(at, kit) }
   claim result.days_repaid == min(bought, old @advanced)
   claim @advanced == old @advanced - result.days_repaid
@@ -73,6 +84,7 @@ pub fn Account.pay(edit self, amount: Shillings) -> Purchase {
     })
   }
 
+  in_house = @in_house()
   days = @plan.days_for(@paid + amount) - @plan.days_for(@paid)
   days_repaid = min(days, @advanced)
   rest = days - days_repaid
@@ -83,7 +95,7 @@ pub fn Account.pay(edit self, amount: Shillings) -> Purchase {
   is_paid_off = @paid >= @plan.price()
   if is_paid_off { @covered_by_unlock += rest }
   grant: Grant = if is_paid_off { :unlock } else { :days(rest) }
-  Purchase { days_repaid, code: issue(edit @kits, Code { grant, reason: :payment }) }
+  Purchase { days_repaid, code: issue(edit @kits, in_house, Code { grant, reason: :payment }) }
 }
 
 // Takes back money that was paid. A code can't be taken back, so its days become an advance.
@@ -91,7 +103,7 @@ pub fn Account.reverse(edit self, amount: Shillings) {
   require amount <= @paid
   claim fails == (old @paid >= @plan.price() and old @paid - amount < @plan.price())
   claim if fails { identical(self, old self) }
-  claim @kits == old @kits and @plan == old @plan
+  claim @kits == old @kits and @plan == old @plan and @returned == old @returned
   claim if succeeds {
     @paid == old @paid - amount
       and @advanced == old @advanced + @plan.days_for(old @paid) - @plan.days_for(@paid)
@@ -124,9 +136,10 @@ pub fn Account.record_reading(edit self, index: Size, display: Display) -> Repla
       and not @kits[index].is_retired
   }
 
+  in_house = @in_house()
   skipped = @kits[index].settle(display)
   is_paid_off = @paid >= @plan.price()
-  make_good(edit @kits, edit @covered_by_unlock, edit @advanced, skipped, is_paid_off)
+  make_good(edit @kits, in_house, edit @covered_by_unlock, edit @advanced, skipped, is_paid_off)
 }
 
 // Puts new hardware in the house. The old kit's days stay waiting, since it may still accept them.
@@ -140,6 +153,32 @@ pub fn Account.swap(edit self, serial: Str) {
   var kit = Kit(serial)
   if @is_paid_off() { kit.issue(Code { grant: :unlock, reason: :swap }) }
   @kits.push(kit)
+  @returned = none
+}
+
+// Swaps the earlier kit at `index` back into the house, where it carries on with its own codes. A
+// retired kit stays out, since it could still accept codes whose days have been replaced.
+pub fn Account.put_back(edit self, index: Size) {
+  require index < @kits.size
+  claim succeeds == (index != (old self).in_house() and not old @kits[index].is_retired)
+  claim if fails { identical(self, old self) }
+  claim if succeeds { @in_house() == index }
+  claim identical(self, Account { ..old self, kits: @kits, returned: @returned })
+  claim @kits.size == old @kits.size and every at, kit in old @kits { @leaves_alone(at, kit) }
+
+  // Its only new code is the unlock, if the household has paid in full and it has none.
+  claim if succeeds and @is_paid_off() and not (old @kits[index]).ends_with_unlock() {
+    @installed().codes == old @kits[index].codes + [Code { grant: :unlock, reason: :swap }]
+  } else {
+    @kits == old @kits
+  }
+
+  if index == @in_house() or @kits[index].is_retired { fail Refusal.kit_taken }
+  if @is_paid_off() and not @kits[index].ends_with_unlock() {
+    @kits[index].issue(Code { grant: :unlock, reason: :swap })
+  }
+
+  @returned = index
 }
 
 // Records that the swapped-out kit at `index` will never take another code, and replaces the days
@@ -147,7 +186,7 @@ pub fn Account.swap(edit self, serial: Str) {
 pub fn Account.retire(edit self, index: Size, last: LastState) -> Replacement {
   require index < @kits.size
   claim never panics except [total_replaced]
-  claim succeeds == (index < old @kits.size - 1 and (old @kits[index]).could_end_as(last))
+  claim succeeds == (index != (old self).in_house() and (old @kits[index]).could_end_as(last))
   claim if fails { identical(self, old self) }
   claim @paid == old @paid and @plan == old @plan
   claim @changes_only(old self, index)
@@ -159,21 +198,23 @@ pub fn Account.retire(edit self, index: Size, last: LastState) -> Replacement {
   claim if succeeds and last is :display(display) { @kits[index].used == display.total_days }
   claim if succeeds and last is :unused_days(unused) { result.days == unused }
 
-  if index == @kits.size - 1 { fail Refusal.still_installed }
+  in_house = @in_house()
+  if index == in_house { fail Refusal.still_installed }
   unused = @kits[index].retire(last)
   is_paid_off = @paid >= @plan.price()
-  make_good(edit @kits, edit @covered_by_unlock, edit @advanced, unused, is_paid_off)
+  make_good(edit @kits, in_house, edit @covered_by_unlock, edit @advanced, unused, is_paid_off)
 }
 
 // This takes an account's fields, since its books don't balance until it's done.
 fn make_good(
   edit kits: List<Kit>,
+  in_house: Size,
   edit covered: Days,
   edit advanced: Days,
   days: Days,
   is_paid_off: Bool,
 ) -> Replacement {
-  require kits.last() is some(last) and not last.is_retired and last.waiting + days <= max_days
+  require kits.get(in_house) is some(kit) and not kit.is_retired and kit.waiting + days <= max_days
 
   days_cancelled = min(days, advanced)
   rest = days - days_cancelled
@@ -183,22 +224,21 @@ fn make_good(
     return Replacement { days, days_cancelled, code: none }
   }
 
-  code = issue(edit kits, Code { grant: :days(rest), reason: :replacement })
+  code = issue(edit kits, in_house, Code { grant: :days(rest), reason: :replacement })
   Replacement { days, days_cancelled, code }
 }
 
 // A new code is always for the kit in the house.
-fn issue(edit kits: List<Kit>, code: Code) -> CodeId {
-  kit = kits.size - 1
-  kits[kit].issue(code)
-  CodeId { kit, number: kits[kit].codes.size }
+fn issue(edit kits: List<Kit>, in_house: Size, code: Code) -> CodeId {
+  kits[in_house].issue(code)
+  CodeId { kit: in_house, number: kits[in_house].codes.size }
 }
 
 // Whether the kit in the house has got just one more code since `before`, which `id` names.
 spec fn Account.has_issued(self, before: Account, id: CodeId?, code: Code) -> Bool {
   @installed().codes == before.installed().codes + [code]
     and id is some(named)
-    and named.kit == @kits.size - 1
+    and named.kit == @in_house()
     and named.number == @installed().codes.size
 }
 
@@ -217,19 +257,19 @@ spec fn Account.has_replaced(self, before: Account, index: Size, made: Replaceme
 // Whether the kit at `at` is as it `was`, but for any new codes if it's the one in the house.
 spec fn Account.leaves_alone(self, at: Int, was: Kit) -> Bool {
   kit = @kits.get(at) else return false
-  if at < @kits.size - 1 { return kit == was }
+  if at != @in_house() { return kit == was }
   kit.serial == was.serial
     and kit.fates == was.fates
     and kit.used == was.used
     and kit.replaced == was.replaced
 }
 
-// Whether no kit has been added, none but the one at `index` has been settled any further, and none
-// but the one in the house has new codes.
+// Whether no kit has been added or swapped, none but the one at `index` has been settled any
+// further, and none but the one in the house has new codes.
 spec fn Account.changes_only(self, before: Account, index: Int) -> Bool {
-  @kits.size == before.kits.size and every at, was in before.kits {
+  @kits.size == before.kits.size and @returned == before.returned and every at, was in before.kits {
     if at == index {
-      @kits[at].serial == was.serial and (at == @kits.size - 1 or @kits[at].codes == was.codes)
+      @kits[at].serial == was.serial and (at == @in_house() or @kits[at].codes == was.codes)
     } else {
       @leaves_alone(at, was)
     }

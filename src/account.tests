@@ -84,6 +84,40 @@ test "any estimate up to the waiting days is replaced, and leaves the other kits
   expect account.kits[1] == bystander and account.installed().waiting == estimate
 }
 
+test "a kit that's put back gets the next codes, until another is swapped in" {
+  var account = account_after([350])
+  account.swap("SK-2")
+  _ = account.pay(150)
+  account.put_back(0)
+  expect account.pay(100).code == CodeId { kit: 0, number: 2 }
+  expect account.retire(0, :unused_days(0)) fails :still_installed
+  expect account.retire(1, :unused_days(3)).code == CodeId { kit: 0, number: 3 }
+  expect account.grants() == [:days(7), :days(2), :days(3)]
+  account.swap("SK-3")
+  expect account.pay(50).code == CodeId { kit: 2, number: 1 }
+}
+
+test "a kit can't be put back while it's in the house, or once it's retired" {
+  var account = account_after([350])
+  account.swap("SK-2")
+  expect account.put_back(1) fails :kit_taken
+  _ = account.retire(0, :unused_days(7))
+  expect account.put_back(0) fails :kit_taken
+  expect account.installed().serial == "SK-2"
+}
+
+test "each kit gets one unlock, however often a paid-off household goes back and forth" {
+  var account = account_after([350])
+  account.swap("SK-2")
+  _ = account.pay(1150)
+  for _ in 0..3 {
+    account.put_back(0)
+    expect account.grants() == [:days(7), :unlock]
+    account.put_back(1)
+    expect account.grants() == [:unlock]
+  }
+}
+
 test "a reversal advances the days that are no longer bought, and leaves the codes" {
   var account = account_after([370, 30])
   account.reverse(30)

@@ -16,6 +16,7 @@ pub type Refusal =
   | stale_reading
   | impossible_reading
   | kit_retired
+  | kit_taken
   | still_installed
   | too_many_days
   | unlock_issued

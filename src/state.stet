@@ -192,7 +192,7 @@ fn names_its_code(payment: Payment, was: Account, now: Account) -> Bool {
 
   grant: Grant = if days_now >= was.plan.days { :unlock } else { :days(rest) }
   id = payment.code else return false
-  id.kit == was.kits.size - 1
+  id.kit == was.in_house()
     and id.number == was.kits[id.kit].codes.size + 1
     and now.kits.get(id.kit) is some(kit)
     and kit.codes.get(id.number - 1) == Code { grant, reason: :payment }

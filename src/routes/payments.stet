@@ -106,7 +106,7 @@ pub fn outcome(state: State, receipt: Str, payment: Payment) -> Paid {
 // These may have been texted to a stranger, who paid the wrong account.
 fn to_resend(state: State, id: Str, account: Account) -> List<CodeView> {
   waiting = views.waiting_codes(state, account.installed())
-  waiting.filter(code => state.is_reversed(id, account.kits.size - 1, code.number))
+  waiting.filter(code => state.is_reversed(id, account.in_house(), code.number))
 }
 
 pub spec fn Paid.shows(self, state: State, payment: Payment) -> Bool {

@@ -135,6 +135,7 @@ table sentence(refusal: Refusal) -> error.Sentence {
   :stale_reading      => "A later reading is already recorded."
   :impossible_reading => "The issued codes can't lead to that display."
   :kit_retired        => "That kit is retired."
+  :kit_taken          => "That kit is already in the house, or is retired."
   :still_installed    => "Swap that kit out first."
   :too_many_days      => "That's more days than are waiting on the kit."
   :unlock_issued      => "That account has its unlock, so it has to stay paid in full."

@@ -432,14 +432,36 @@ test "a swap replaces nothing, and what the old kit turns out to have skipped go
   })
 }
 
-test "a swap needs a registered kit that nobody has had" {
+test "a swap needs a registered kit that's out of the house, and that nobody else has had" {
   with_account(() => {
     expect refusal(swap_to("SK-9")) == "422 unknown_kit"
     expect swap_to("SK-2").status() == 201
+    expect refusal(swap_to("SK-2")) == "409 kit_taken"
+    expect register("SK-3").status() == 201 and open("A3", "SK-3").status() == 201
     for serial in ["SK-1", "SK-2"] {
-      expect refusal(swap_to(serial)) == "409 kit_taken"
+      expect refusal(swap_to(serial, "A3")) == "409 kit_taken"
       expect refusal(open("A2", serial)) == "409 kit_taken"
     }
+
+    expect swap_to("SK-1").status() == 201
+  })
+}
+
+test "a kit that's put back in a paid-off house has one unlock, whenever it was paid for" {
+  pays_first = each(true, false)
+  with_account(() => {
+    var kit = kit_that_skipped_a_week()
+    if pays_first { _ = pay("R1", 750) }
+    _ = swap_to("SK-2")
+    if not pays_first { _ = pay("R1", 750) }
+    back = swap_to("SK-1")
+    expect back.int_at("unlock.number") == 4 and back.int_at("kits.0.codes_issued") == 4
+    expect kit.enter(back.text_at("unlock.digits")) and kit.is_unlocked
+
+    expect report(kit).status() == 200
+    expect swap_to("SK-2").text_at("unlock.digits").starts_with("0001 9999 ")
+    again = swap_to("SK-1")
+    expect again.text_at("unlock.status") == "accepted" and again.int_at("unlock.number") == 4
   })
 }
 
@@ -483,6 +505,16 @@ test "retiring the old kit moves the days that it never got to the new one, once
     }
 
     expect not agent().get("/kits/SK-1/codes").contains("digits")
+  })
+}
+
+test "a retired kit can't be put back, since it would take days that have been replaced" {
+  with_account(() => {
+    old_kit = kit_that_skipped_a_week()
+    _ = swap_to("SK-2")
+    retired = retire(old_kit)
+    expect refusal(swap_to("SK-1")) == "409 kit_taken"
+    expect agent().get("/accounts/A1").body == retired.json_at("account")
   })
 }
 

@@ -6,7 +6,7 @@ import server/verbs { Verbs }
 import /src/account { Account, Plan, PlanDays, Shillings }
 import /src/ids { AccountId, Serial }
 import /src/state { database, State }
-import ./views { AccountView }
+import ./views { AccountView, refused }
 
 pub fn add_routes(edit router: http.Router<Text>) {
   router.write("POST /accounts", open)
@@ -42,13 +42,18 @@ fn swap(caller: Staff<Text>, request: Request, id: AccountId, new: Swap) -> Resp
 
 pub fn swap_kit(edit state: State, id: Str, serial: Str) -> AccountView {
   var account = error.found(state.accounts.get(id))
-  check_in_stock(state, serial)
-  account.swap(serial)
+  if account.find_kit(serial) is some(index) {
+    account.put_back(index) catch refusal { fail refused(refusal) }
+  } else {
+    check_in_stock(state, serial)
+    account.swap(serial)
+  }
+
   state.accounts.put(id, account)
   AccountView(state, id, account)
 }
 
-// A kit is only ever installed once, since its old codes would work for its next household too.
+// A kit only ever belongs to one household, since its old codes would work for the next one too.
 fn check_in_stock(state: State, serial: Str) {
   if not state.secrets.has(serial) {
     fail error.new(422, "That kit isn't registered.", code: "unknown_kit")

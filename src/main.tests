@@ -845,6 +845,107 @@ test "a payment from before there were reversals can be reversed" {
   })
 }
 
+fn go_to_the_workshop_and_back() {
+  expect installed() == "SK-1"
+  first = pay("R1", 350)
+  expect first.text_at("code.digits").starts_with("0001 0007 ")
+  expect swap_to("SK-2").text_at("installed") == "SK-2"
+  spare = pay("R2", 150)
+  expect spare.text_at("code.kit") == "SK-2"
+  expect spare.text_at("code.digits").starts_with("0001 0003 ")
+
+  back = swap_to("SK-1")
+  expect back.status() == 201 and back.text_at("installed") == "SK-1"
+  expect back.int_at("kits.size") == 2 and books(back, at: "") == [500, 10, 0, 10]
+  for i, serial in ["SK-1", "SK-2"] {
+    expect back.text_at("kits.{i}.serial") == serial and back.int_at("kits.{i}.codes_issued") == 1
+  }
+
+  expect back.json_at("shillings") == spare.json_at("account.shillings")
+  expect look_up("R1").json_at("code") == first.json_at("code")
+}
+
+fn carry_on_with_the_mended_kit() {
+  var kit = Hardware { serial: "SK-1" }
+  expect kit.enter(pay("R3", 100).text_at("code.digits"))
+  expect kit.last_code == 2 and kit.total_days == 2
+
+  for reply in [swap_to("SK-1"), swap_to("SK-2", "A2"), open("A3", "SK-2")] {
+    expect refusal(reply) == "409 kit_taken"
+  }
+
+  expect refusal(retire_dead("SK-1", 0)) == "409 still_installed"
+
+  outcome = report(kit)
+  expect outcome.int_at("days_replaced") == 7 and numbers(outcome, "to_type") == [3]
+  expect outcome.text_at("replacement.kit") == "SK-1"
+  expect outcome.json_at("replacement") == outcome.json_at("to_type.0")
+}
+
+fn retire_the_spare() {
+  for serial in ["SK-2", "SK-1"] {
+    swapped = swap_to(serial)
+    expect swapped.status() == 201 and swapped.int_at("kits.size") == 2
+  }
+
+  kill()
+  start([])
+  expect installed() == "SK-1"
+  outcome = retire(Hardware { serial: "SK-2" })
+  expect outcome.int_at("days_replaced") == 3 and numbers(outcome, "to_type") == [3, 4]
+  expect outcome.text_at("replacement.kit") == "SK-1"
+  expect outcome.json_at("replacement") == outcome.json_at("to_type.1")
+  expect outcome.int_at("account.days_bought") == 12
+  expect outcome.json_at("account.days") == `{"issued":22,"used":2,"waiting":10,"replaced":10}`
+}
+
+fn resend_to_the_kit_that_came_back() {
+  reversed = pay("R4", 200, "A2").json_at("code")
+  expect reverse("R4").text_at("code.digits").starts_with("0001 0004 ")
+  expect swap_to("SK-4", "A2").status() == 201
+  part = pay("R5", 50, "A2")
+  expect part.int_at("days_repaid") == 1 and not part.contains(`"code":`)
+  expect numbers(part, "resend") == []
+
+  expect swap_to("SK-3", "A2").int_at("days_advanced") == 3
+  rest = pay("R6", 250, "A2")
+  expect rest.int_at("days_repaid") == 3 and rest.json_at("resend") == "[{reversed}]"
+  expect rest.text_at("code.kit") == "SK-3"
+  expect rest.text_at("code.digits").starts_with("0002 0002 ")
+}
+
+test "the office puts two households' kits back" {
+  with_account(() => {
+    for serial in ["SK-3", "SK-4"] { expect register(serial).status() == 201 }
+    expect open("A2", "SK-3").status() == 201
+    go_to_the_workshop_and_back()
+    carry_on_with_the_mended_kit()
+    retire_the_spare()
+    resend_to_the_kit_that_came_back()
+  })
+}
+
+// What the last release that couldn't put a kit back saved, once R1 had paid 350 to A1 and it was
+// swapped from SK-1 to SK-2. The zeros at the end of its journal are left out.
+const swapped_state_0: [u8] = embed "before_put_back/state.0"
+const swapped_state_1: [u8] = embed "before_put_back/state.1"
+const swapped_state_end: [u8] = embed "before_put_back/state.end"
+
+test "a kit that was swapped out before kits could be put back can be put back" {
+  files: [(Str, [u8]); 3] = [
+    ("data/state.0", swapped_state_0),
+    ("data/state.1", swapped_state_1),
+    ("data/state.end", swapped_state_end),
+  ]
+
+  with_server_on(files, () => {
+    expect installed() == "SK-2" and books_of("A1") == [350, 7, 0, 7]
+    back = swap_to("SK-1")
+    expect back.status() == 201 and back.text_at("installed") == "SK-1"
+    expect look_up("R1").text_at("code.digits") == "0001 0007 2877 6916"
+  })
+}
+
 // Sends this the same way each time, as a client does that retries.
 fn post_with_key(path: Str, body: Str) -> Reply {
   office().with_header("idempotency-key", "key{path.replace("/", "-")}").post(path, body)

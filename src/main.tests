@@ -518,6 +518,54 @@ test "a retired kit can't be put back, since it would take days that have been r
   })
 }
 
+test "when putting a kit back races its retirement, only one is carried out" {
+  with_account(() => {
+    _ = pay("R1", 350)
+    _ = swap_to("SK-2")
+    replies = simulate(only: [], () => tasks.map_index(2, i => if i == 0 {
+      swap_to("SK-1")
+    } else {
+      retire_dead("SK-1", 7)
+    }))
+
+    if replies[0].status() == 201 {
+      expect refusal(replies[1]) == "409 still_installed"
+      expect installed() == "SK-1" and shown("days.replaced") == 0
+    } else {
+      expect refusal(replies[0]) == "409 kit_taken"
+      expect installed() == "SK-2" and shown("days.replaced") == 7
+    }
+  })
+}
+
+test "when the last payment races two swaps back, the kit comes back once and gets the unlock" {
+  with_account(() => {
+    _ = swap_to("SK-2")
+    replies = simulate(only: [], () => tasks.map_index(3, i => if i == 0 {
+      pay("R1", 1500)
+    } else {
+      swap_to("SK-1")
+    }))
+
+    expect replies.map(reply => reply.status()).sorted() == [201, 201, 409]
+    expect agent().get("/accounts/A1").text_at("unlock.kit") == "SK-1"
+    expect shown("kits.0.codes_issued") == 1
+  })
+}
+
+test "whatever fails, a kit is put back with its unlock or not at all" {
+  with_account(() => {
+    _ = swap_to("SK-2")
+    _ = pay("R1", 1500)
+    first = simulate(() => swap_to("SK-1"))
+    is_back = installed() == "SK-1"
+    if first.end is :status(201) { expect is_back }
+    expect shown("kits.0.codes_issued") == if is_back { 1 } else { 0 }
+    expect swap_to("SK-1").status() == if is_back { 409 } else { 201 }
+    expect shown("kits.0.codes_issued") == 1
+  })
+}
+
 test "a kit with a dead display is retired on an estimate, of at most its waiting days" {
   with_account(() => {
     _ = buy([350, 150])
@@ -975,6 +1023,15 @@ test "a request that repeats an idempotency key doesn't get a settled code's dig
   })
 }
 
+test "a swap that repeats an idempotency key doesn't take out a kit that was put back since" {
+  with_account(() => {
+    expect post_with_key("/accounts/A1/swaps", `{"kit":"SK-2"}`).status() == 201
+    expect swap_to("SK-1").status() == 201
+    expect refusal(post_with_key("/accounts/A1/swaps", `{"kit":"SK-2"}`)) == "409 already_done"
+    expect installed() == "SK-1"
+  })
+}
+
 test "a reversal that repeats an idempotency key is shown as things stand" {
   with_account(() => {
     kit = kit_that_skipped_a_week()
@@ -1081,7 +1138,7 @@ fn set_up_customer(name: Str) -> Customer {
   expect register("{id}-5").status() == 201 and open("{id}-B", "{id}-5").status() == 201
   expect move("{id}-R2", "{id}-B", "{id}-R3").status() == 201
   expect reverse("{id}-R3").status() == 201
-  for serial in serials[1..3] { expect swap_to(serial, id).status() == 201 }
+  for at in [1, 0, 2] { expect swap_to(serials[at], id).status() == 201 }
   expect retire_dead(serials[1], 0).status() == 200
   Customer { people: [office(), agent()] }
 }
@@ -1094,16 +1151,17 @@ test "no request breaks a rule, panics or gets a 500" (seed: request_search.Seed
 // Account A1, as its household sees it. This has only what the routes sent them.
 type Household {
   kits: List<Hardware> = [Hardware { serial: "SK-1" }],
-  handed_back: Size = 0,  // The oldest kits go back first.
+  in_house: Size = 0,
+  swapped_out: List<Size> = [],  // The other kits that haven't been handed back.
   messages: List<Text> = [],
   paid: Int = 0,
   advanced: Int = 0,
   payments: List<Sent> = [],
-  read_at: Int = 0,  // The last code of the kit in the house, when it was last read.
+  read_at: List<Int> = [0],  // Each kit's last code, when it was last read.
 }
 
-// `code` is the number of the code that it bought, if that's for the kit in the house.
-data Sent { amount: Int, code: Int?, is_reversed: Bool = false }
+// `code` is the number of the code that it bought, for the `kit` that was then in the house.
+data Sent { amount: Int, kit: Size, code: Int?, is_reversed: Bool = false }
 
 type Installment = Int where 1 <= it <= 400
 type Pick = Int where 0 <= it <= 7
@@ -1114,7 +1172,8 @@ type Event =
   | types(Pick)
   | has_kit_read(Pick)
   | gets_new_kit
-  | hands_back_kit
+  | gets_kit_back(Pick)
+  | hands_back_kit(Pick)
 
 fn Household.receive(edit self, reply: Reply, field: Str) {
   expect reply.status() is 200 | 201
@@ -1134,9 +1193,11 @@ fn Household.make_payment(edit self, amount: Int) {
   has_code = @days_bought() - had > repaid
   expect reply.contains(`"code":`) == has_code
 
-  reversed = @payments.filter(sent => sent.is_reversed).filter_map(sent => sent.code)
-  expect numbers(reply, "resend") == reversed.filter(number => repaid > 0 and number > @read_at)
-  @payments.push(Sent { amount, code: if has_code { reply.int_at("code.number") } else { none } })
+  reversed = @payments.filter(sent => sent.is_reversed and sent.kit == @in_house)
+  waiting = reversed.filter_map(sent => sent.code).filter(number => number > @read_at[@in_house])
+  expect numbers(reply, "resend") == if repaid > 0 { waiting } else { [] }
+  code = if has_code { reply.int_at("code.number") } else { none }
+  @payments.push(Sent { amount, kit: @in_house, code })
 }
 
 fn Household.lose_payment(edit self, index: Int) {
@@ -1162,30 +1223,49 @@ fn Household.receive_replacement(edit self, reply: Reply) {
   @advanced -= cancelled
 }
 
+fn Household.kits_in_use(self) -> List<Size> { [@in_house] + @swapped_out }
+
+fn Household.have_installed(edit self, index: Size) {
+  reply = swap_to(@kits[index].serial)
+  expect reply.status() == 201 and reply.int_at("kits.size") == @kits.size
+
+  // A kit that comes back may have been read since it took its unlock, which then has no digits.
+  if reply.contains("digits") { @receive(reply, "unlock") }
+  @swapped_out = @kits_in_use().filter(at => at != index)
+  @in_house = index
+}
+
 fn Household.live_through(edit self, event: Event) {
   match event {
     :pays(amount) => @make_payment(amount)
     :is_reversed(age) => @lose_payment(@payments.size - 1 - age)
     :types(age) => {
       digits = @messages.get(@messages.size - 1 - age) else return
-      for edit kit in @kits[@handed_back..] { _ = kit.enter(digits) }
+      for at in @kits_in_use() { _ = @kits[at].enter(digits) }
     }
     :has_kit_read(pick) => {
-      index = @handed_back + pick % (@kits.size - @handed_back)
+      index = @kits_in_use()[pick % @kits_in_use().size]
       @receive_replacement(report(@kits[index]))
-      if index == @kits.size - 1 { @read_at = @kits[index].last_code }
+      @read_at[index] = @kits[index].last_code
     }
     :gets_new_kit => {
       serial = "NEW-{@kits.size}"
       expect register(serial).status() == 201
-      @receive(swap_to(serial), "unlock")
       @kits.push(Hardware { serial })
-      @read_at = 0
-      for edit sent in @payments { sent.code = none }
+      @read_at.push(0)
+      @have_installed(@kits.size - 1)
     }
-    :hands_back_kit => if @handed_back < @kits.size - 1 {
-      @receive_replacement(retire(@kits[@handed_back]))
-      @handed_back += 1
+    :gets_kit_back(pick) => {
+      index = pick % @kits.size
+      if @swapped_out.has(index) {
+        @have_installed(index)
+      } else {
+        expect refusal(swap_to(@kits[index].serial)) == "409 kit_taken"
+      }
+    }
+    :hands_back_kit(pick) => if not @swapped_out.is_empty() {
+      index = @swapped_out.remove(pick % @swapped_out.size)
+      @receive_replacement(retire(@kits[index]))
     }
   }
 }
@@ -1193,8 +1273,8 @@ fn Household.live_through(edit self, event: Event) {
 // The kits as they'd be if every message were typed, oldest first, into each one that's still here.
 fn Household.after_typing_everything(self) -> List<Hardware> {
   var kits = @kits
-  for edit kit in kits[@handed_back..] {
-    for digits in @messages { _ = kit.enter(digits) }
+  for at in @kits_in_use() {
+    for digits in @messages { _ = kits[at].enter(digits) }
   }
 
   kits
@@ -1212,15 +1292,17 @@ test "whatever a household does, it gets what it paid for and no more" (events: 
       kits = home.after_typing_everything()
       expect kits.sum(kit => kit.total_days) <= home.paid / 50 + home.advanced
       expect kits.any(kit => kit.is_unlocked) == (home.paid >= 1500)
+      expect kits[home.in_house].is_unlocked == (home.paid >= 1500)
+      expect installed() == kits[home.in_house].serial
       expect books_of("A1")[..3] == [home.paid, home.days_bought(), home.advanced]
     }
 
     if home.advanced > 0 { home.make_payment(50 * home.advanced) }
-    while home.handed_back < home.kits.size - 1 { home.live_through(:hands_back_kit) }
+    while not home.swapped_out.is_empty() { home.live_through(:hands_back_kit(0)) }
     home.live_through(:has_kit_read(0))
     kits = home.after_typing_everything()
     if home.paid >= 1500 {
-      expect kits.last()?.is_unlocked == true
+      expect kits[home.in_house].is_unlocked
     } else {
       expect kits.sum(kit => kit.total_days) == home.paid / 50
     }

@@ -40,12 +40,13 @@ fn Memory.display(self) -> Display { Display { last_code: @last_code, total_days
 pub type Household {
   pub readonly account: Account,
   pub readonly kits: List<RealKit>,
+  pub readonly in_house: Size = 0,   // The index of the kit that's really in the house.
   pub readonly most_paid: Size = 0,  // The most that its account has ever stood at.
 }
   claim @account.paid <= @most_paid
   claim @account.paid / @account.plan.daily_price + @account.advanced
     <= @most_paid / @account.plan.daily_price
-  claim @kits.size == @account.kits.size
+  claim @kits.size == @account.kits.size and @in_house == @account.in_house()
   claim every at in 0..@kits.size { is_tracked(@kits[at], @account.kits[at]) }
 
 pub fn Household.new(plan: Plan, serial: Str) -> Household {
@@ -66,6 +67,16 @@ pub fn Household.has_money_reversed(edit self, amount: Shillings) {
 pub fn Household.gets_new_kit(edit self, serial: Str) {
   @account.swap(serial)
   @kits.push(RealKit())
+  @in_house = @kits.size - 1
+}
+
+// An earlier kit comes back, with all that was in its memory.
+pub fn Household.gets_kit_back(edit self, index: Size) {
+  require index < @kits.size
+  claim succeeds == (index != old @in_house and not old @account.kits[index].is_retired)
+
+  @account.put_back(index)
+  @in_house = index
 }
 
 // Types any code that has been issued into its kit, even one that's settled or was typed before.
@@ -92,7 +103,7 @@ pub fn Household.has_kit_read(edit self, index: Size, moment: Size) {
 
 // The office retires an old kit, with its final display or the right estimate.
 pub fn Household.hands_back(edit self, index: Size, is_display_dead: Bool) {
-  require index < @kits.size - 1 and not @account.kits[index].is_retired
+  require index < @kits.size and index != @in_house and not @account.kits[index].is_retired
   claim never panics except [total_replaced]
   claim succeeds and @account.kits[index].is_retired
 
@@ -126,21 +137,21 @@ pub proof fn nothing_is_free(home: Household) {
   }
 }
 
-// Whatever went before, one visit makes it all good once the old kits are back. The agent reads the
-// kit in the house, and types its waiting codes in order.
+// Whatever went before, one visit makes it all good once the other kits are retired. The agent
+// reads the kit in the house, and types its waiting codes in order.
 pub fn Household.catches_up(edit self) {
-  require every at in 0..@kits.size - 1 { @account.kits[at].is_retired }
+  require every at in 0..@kits.size { at == @in_house or @account.kits[at].is_retired }
   claim never panics except [total_replaced]
   claim succeeds and @account.paid == old @account.paid
   claim @account.advanced <= old @account.advanced
   claim if @account.paid >= @account.plan.daily_price * @account.plan.days {
-    @kits[@kits.size - 1].now().is_unlocked
+    @kits[@in_house].now().is_unlocked
   } else {
     @kits.sum(kit => kit.now().total_days)
       == @account.paid / @account.plan.daily_price + @account.advanced
   }
 
-  index = @kits.size - 1
+  index = @in_house
   @has_kit_read(index, @kits[index].history.size - 1)
   @kits[index].enter_waiting_codes(@account.kits[index])
   prove every at in 0..@kits.size {

@@ -22,10 +22,12 @@ type Event =
   | types(kit: Pick, age: Pick)
   | has_kit_read(kit: Pick, age: Pick)
   | gets_new_kit
+  | gets_kit_back(kit: Pick)
   | hands_back(kit: Pick, is_display_dead: Bool)
 
 fn Household.live_through(edit self, event: Event) {
   in_use = List.filled_by(@kits.size, at => at).filter(at => not @account.kits[at].is_retired)
+  swapped_out = in_use.filter(at => at != @in_house)
   match event {
     :pays(amount) => @pays(amount)
     :has_money_reversed(amount) => if amount <= @account.paid {
@@ -41,8 +43,11 @@ fn Household.live_through(edit self, event: Event) {
       @has_kit_read(index, max(@kits[index].history.size - 1 - age, @kits[index].reported))
     }
     :gets_new_kit => @gets_new_kit("NEW-{@kits.size}")
-    :hands_back(pick, is_display_dead) => if in_use.size > 1 {
-      @hands_back(in_use[pick % (in_use.size - 1)], is_display_dead)
+    :gets_kit_back(pick) => if not swapped_out.is_empty() {
+      @gets_kit_back(swapped_out[pick % swapped_out.size])
+    }
+    :hands_back(pick, is_display_dead) => if not swapped_out.is_empty() {
+      @hands_back(swapped_out[pick % swapped_out.size], is_display_dead)
     }
   }
 }
@@ -58,7 +63,7 @@ test "any history runs to its end" (events: List<Event>) {
   for _ in 1..home.kits.size { home.live_through(:hands_back(0, false)) }
   home.catches_up()
   if home.account.paid >= 1500 {
-    expect home.kits[home.kits.size - 1].now().is_unlocked
+    expect home.kits[home.in_house].now().is_unlocked
   } else {
     expect home.kits.sum(kit => kit.now().total_days) == home.account.paid / 50
   }

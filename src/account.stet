@@ -144,8 +144,9 @@ pub fn Account.record_reading(edit self, index: Size, display: Display) -> Repla
 
 // Puts new hardware in the house. The old kit's days stay waiting, since it may still accept them.
 pub fn Account.swap(edit self, serial: Str) {
+  claim @in_house() == @kits.size - 1
   claim @installed().serial == serial and @kits[..@kits.size - 1] == old @kits
-  claim @paid == old @paid and @plan == old @plan and @advanced == old @advanced
+  claim @has_books_of(old self)
   claim @installed().fates.is_empty()
   claim @installed().codes
     == if @is_paid_off() { [Code { grant: :unlock, reason: :swap }] } else { [] }
@@ -163,7 +164,7 @@ pub fn Account.put_back(edit self, index: Size) {
   claim succeeds == (index != (old self).in_house() and not old @kits[index].is_retired)
   claim if fails { identical(self, old self) }
   claim if succeeds { @in_house() == index }
-  claim identical(self, Account { ..old self, kits: @kits, returned: @returned })
+  claim @has_books_of(old self)
   claim @kits.size == old @kits.size and every at, kit in old @kits { @leaves_alone(at, kit) }
 
   // Its only new code is the unlock, if the household has paid in full and it has none.
@@ -232,6 +233,24 @@ fn make_good(
 fn issue(edit kits: List<Kit>, in_house: Size, code: Code) -> CodeId {
   kits[in_house].issue(code)
   CodeId { kit: in_house, number: kits[in_house].codes.size }
+}
+
+pub spec fn Account.has_had(self, serial: Str) -> Bool {
+  any kit in @kits { kit.serial == serial }
+}
+
+// Whether it has paid and owes the same as `before`, and has the same days in each kit's books.
+pub spec fn Account.has_books_of(self, before: Account) -> Bool {
+  @plan == before.plan
+    and @paid == before.paid
+    and @advanced == before.advanced
+    and @covered_by_unlock == before.covered_by_unlock
+    and every at, was in before.kits {
+      @kits.get(at) is some(kit)
+        and kit.used == was.used
+        and kit.waiting == was.waiting
+        and kit.replaced == was.replaced
+    }
 }
 
 // Whether the kit in the house has got just one more code since `before`, which `id` names.

@@ -71,7 +71,7 @@ pub fn secret_changes_no_answer(
   serial: Str,
   other: Secret,
 ) -> ProofOnly<Bool> fails nothing {
-  claim result
+  claim result by { cases call }
 
   secret = state.secrets.get(serial) else return proof_only(true)
   if call.reading() is some(reading)
@@ -140,6 +140,19 @@ proof fn payments_agree(state: State, twin: State, receipt: Str, payment: Paymen
 
   claim if payments.outcome(state, receipt, payment) returns first
       and payments.outcome(twin, receipt, payment) returns second {
+    identical(first, second)
+  }
+}
+
+proof fn account_views_agree(state: State, twin: State, id: Str, account: Account) {
+  about same_waiting_digits(state, twin),
+    AccountView(state, id, account),
+    AccountView(twin, id, account)
+
+  require every kit in account.kits { same_digits_for(kit, state, twin) }
+
+  claim if AccountView(state, id, account) returns first
+      and AccountView(twin, id, account) returns second {
     identical(first, second)
   }
 }

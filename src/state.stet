@@ -42,6 +42,10 @@ pub data AccountIndexes { serial: store.Index<Text> }
 
 AccountIndexes is store.Indexes<Text, Account> {
   fn add_keys(edit self, _id: Text, account: Account) {
+    claim every serial: Text {
+      @serial.has(serial) == ((old @serial).has(serial) or account.has_had(serial))
+    }
+
     for kit in account.kits { @serial.add_unique(kit.serial) }
   }
 }
@@ -66,6 +70,23 @@ pub fn State.is_reversed(self, account: Str, kit: Int, number: Int) -> Bool {
 pub fn State.account_with(self, serial: Str) -> (Text, Account)? {
   @accounts.find(it => it.serial, serial)
 }
+
+pub spec fn State.has_had(self, id: Str, serial: Str) -> Bool {
+  @accounts.row(id) is some(account) and account.has_had(serial)
+}
+
+// An account never loses a kit, so with this, a kit only ever belongs to one household.
+pub spec fn State.lists_each_kit_once(self) -> Bool {
+  every id: Text, other: Text {
+    if @accounts.row(id) is some(mine) and @accounts.row(other) is some(theirs) {
+      every i in 0..mine.kits.size, j in 0..theirs.kits.size {
+        if mine.kits[i].serial == theirs.kits[j].serial { id == other and i == j }
+      }
+    }
+  }
+}
+
+pub proof fn new_state_lists_each_kit_once() { claim State {}.lists_each_kit_once() }
 
 pub fn State.kit(self, serial: Str) -> Kit? {
   (_, account) = try @account_with(serial)
@@ -157,6 +178,11 @@ pub State is saved_state.Stored {
 
     kept_advance = tx.keeps_rule("no code is issued while days are advanced", advance_is_first)
     proved require kept_advance
+
+    // As the server runs, it's the unique index on serials that keeps a kit off a second account.
+    if not tx.skips_proof {
+      proved require if before.lists_each_kit_once() { after.lists_each_kit_once() }
+    }
   }
 }
 

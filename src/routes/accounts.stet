@@ -41,6 +41,27 @@ fn swap(caller: Staff<Text>, request: Request, id: AccountId, new: Swap) -> Resp
 }
 
 pub fn swap_kit(edit state: State, id: Str, serial: Str) -> AccountView {
+  claim if (old state).lists_each_kit_once() { succeeds == may_swap(old state, id, serial) }
+  claim if fails { identical(state, old state) }
+
+  // That kit is saved as the one in the house, and is listed once.
+  claim if succeeds {
+    (old state).accounts.row(id) is some(was)
+      and state.accounts.row(id) is some(now)
+      and now.installed().serial == serial
+      and result.installed == serial
+      and now.kits.size == was.kits.size + if was.has_had(serial) { 0 } else { 1 }
+  }
+
+  // It changes nothing that anyone has paid or owes.
+  claim identical(state.payments, (old state).payments)
+  claim state.accounts.differs_only_at((old state).accounts, id)
+  claim if succeeds {
+    (old state).accounts.row(id) is some(was)
+      and state.accounts.row(id) is some(now)
+      and now.has_books_of(was)
+  }
+
   var account = error.found(state.accounts.get(id))
   if account.find_kit(serial) is some(index) {
     account.put_back(index) catch refusal { fail refused(refusal) }
@@ -51,6 +72,15 @@ pub fn swap_kit(edit state: State, id: Str, serial: Str) -> AccountView {
 
   state.accounts.put(id, account)
   AccountView(state, id, account)
+}
+
+spec fn may_swap(state: State, id: Str, serial: Str) -> Bool {
+  account = state.accounts.row(id) else return false
+  if account.kits.first_where(kit => kit.serial == serial) is some(own) {
+    return not own.is_retired and account.installed().serial != serial
+  }
+
+  state.secrets.has(serial) and every other: Text { not state.has_had(other, serial) }
 }
 
 // A kit only ever belongs to one household, since its old codes would work for the next one too.

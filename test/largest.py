@@ -2,6 +2,7 @@
 """Takes the built server through the longest plan, paid a day at a time and read only at the end.
 
 Then it does that for a second account, moves all of its payments away, and moves one back.
+Each account's kit is swapped out and put back along the way.
 """
 import hmac
 import http.client
@@ -19,6 +20,7 @@ class Kit:
     """The hardware, as README.md describes it."""
 
     def __init__(self, serial):
+        self.serial = serial
         self.secret = serial.encode().ljust(64, b".")
         self.last, self.days, self.is_unlocked = 0, 0, False
         call("/kits", {"serial": serial, "secret": self.secret.hex()})
@@ -99,9 +101,11 @@ try:
     assert not any(first.enter(digits) for digits in codes)
     assert first.days == DAYS - 1
 
-    pay_for_day(DAYS)
+    unlock = pay_for_day(DAYS)
     assert second.enter(call("/accounts/A1/swaps", {"kit": "SK-2"})["unlock"]["digits"])
     assert second.is_unlocked
+    assert call("/accounts/A1/swaps", {"kit": "SK-1"})["unlock"]["digits"] == unlock
+    call("/accounts/A1/swaps", {"kit": "SK-2"})
     account = call("/kits/SK-1/retirement", {"reading": first.reading()})["account"]
     assert account["days"]["used"] == DAYS - 1 and account["days_covered_by_unlock"] == 1
 
@@ -112,6 +116,8 @@ try:
         account = move(f"A2-{day}", "A1", is_timed=day == 1)["account"]
     assert account["days_advanced"] == DAYS - 1
 
+    call("/accounts/A2/swaps", {"kit": Kit("SK-4").serial})
+    assert call("/accounts/A2/swaps", {"kit": "SK-3"})["shillings"] == account["shillings"]
     repaid = move("A2-1-M", "A2")["moved"]
     assert [code["digits"] for code in repaid["resend"]] == codes
     assert call("/payments/A2-1-M-M") == repaid

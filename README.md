@@ -27,7 +27,7 @@ That reading shows that the first code was skipped, so its reply has a new code 
 | `POST /accounts` | office | Sells a kit, for `days` times `daily_price` shillings |
 | `POST /payments` | office | Returns the code that a payment buys. A repeated receipt gets the same code |
 | `POST /payments/:receipt/reversal` | office | Takes a payment back with `{}`, or moves it with `{"to_account":"A2","new_receipt":"R1-M"}` |
-| `POST /accounts/:id/swaps` | office | Installs `{"kit":"SK-2"}`, with an unlock if it's paid off |
+| `POST /accounts/:id/swaps` | office | Installs `{"kit":"SK-2"}`, or puts back one of the account's earlier kits, with an unlock if it's paid off |
 | `POST /kits/:serial/retirement` | office | Moves an old kit's unused days to the new one. Send its final `{"reading":{…}}`, or `{"unused_days":3}` if its display is dead |
 | `POST /kits/:serial/readings` | agents too | Replaces skipped days, and lists the codes `to_type`, in order |
 | `GET /accounts/:id` | agents too | Shows the money, the days, the kits, which one is `installed`, and any unlock |
@@ -41,6 +41,16 @@ A day is *used* once a kit is known to have accepted it, *waiting* while it may 
 and *replaced* once it can't be. So `issued = used + waiting + replaced`, and
 `days_bought + days_advanced = used + waiting + days_covered_by_unlock`. The last is 0 until the kit
 is paid off.
+
+## Swaps
+
+A swap takes a kit that nobody has had, or one that the same account had earlier and hasn't retired.
+A kit that's put back keeps its codes and their digits, and its next code takes its next number. The
+kit that comes out keeps its waiting days until it's retired or put back. An account's `kits` lists
+each kit once, in the order that they were first installed, and `installed` names the one in the house.
+
+If the account is paid off, a kit that's put back gets the unlock as its next code, unless it already
+has one. The reply's `unlock` has no digits if a reading has shown that the kit accepted it.
 
 ## Reversals
 
@@ -81,7 +91,12 @@ big-endian, modulo 10^8.
   Those days still count toward paying it off.
 - An earlier true reading passes as a retirement's final one, and then days that the kit accepted
   since are given again. An estimate needn't match any set of the waiting codes.
-- A swap can't be undone, so after a mistaken one the household needs other hardware.
+- A retired kit can't be put back, since it could still accept codes whose days were replaced. So don't
+  retire a kit that's expected back from the workshop.
+- A spare stays with its household for good, even if the swap was a mistake.
+- A swap that's sent again after a later one is carried out again, unless it has an `idempotency-key`.
+- If an advance is repaid while a kit is out, that reply doesn't resend the kit's reversed codes, and
+  nor does the swap that puts it back. Look the payment up again then, or list the kit's codes.
 - After a restore from an older backup, code numbers are issued again. A kit that took the lost ones
   refuses the new ones, and its true display may be refused. Sending the lost payments and reversals
   again, in order and before any new ones, gives the same codes only if no replacement, cancelled day
@@ -105,16 +120,18 @@ big-endian, modulo 10^8.
   estimate is then the number of days replaced.
 - Neither a reading nor a retirement changes another kit, except to give the one in the house its
   replacement code.
+- Putting a kit back changes no code, and adds none but the unlock, if the account is paid in full and
+  that kit has none.
 - An account that's paid in full has an unlock as the last code of its current kit, through any
   swaps. No other account has one.
 
-**Proved of a household,** through any history of payments, reversals, typing, swaps, true readings
-and retirements that give the kit's real final state (src/household.stet):
+**Proved of a household,** through any history of payments, reversals, typing, swaps to new or
+earlier kits, true readings and retirements that give the kit's real final state (src/household.stet):
 - A kit's true display is believed, however late it's reported, unless a later one already has been
   or the kit is retired.
 - Its kits never get more days than it paid for plus what's advanced, or than its account once held
   the money for. They get no unlock before it has paid in full.
-- Once the old kits are retired, one reading and typing the waiting codes in order gives it exactly
+- Once its other kits are retired, one reading and typing the waiting codes in order gives it exactly
   the days that it paid for plus any that are still advanced, or unlocks its kit if it has paid in
   full.
 
@@ -133,11 +150,19 @@ code's number and days, so the digits, the routes and the store are outside it.
 - A payment is saved with the days that it repaid and the code that it bought, which no earlier
   receipt has.
 
+It's also proved that no route lists a kit on two accounts, or twice on one, so a kit only ever belongs
+to one household. That takes it that older data doesn't either. Each change and each start also checks
+that no kit is on two accounts.
+
 **Proved of the replies:**
 - A repeated receipt changes nothing, even if it's reversed. A payment's reply shows its saved amount,
   days repaid and code, and whether it's reversed. The code has its digits exactly while it's waiting.
 - A reversal is accepted exactly if none of its 404s or 409s applies, and is saved as it was asked
   for. One that's refused or repeated changes nothing.
+- A swap is accepted exactly if the account exists, and the kit is registered and nobody has had it, or
+  is the account's own and neither in the house nor retired. That kit is then saved and shown as
+  installed. No swap changes a payment or another account, or its own account's plan, total paid or
+  days used, waiting, replaced, advanced or covered. One that's refused changes nothing.
 - A reading or a final reading is taken only if its check digits pass under that kit's secret.
 - A reply or a refusal depends on a secret only through the digits of waiting codes, and whether the
   check digits that were sent are right (src/privacy.stet). That covers every route but `POST /kits`,
@@ -147,21 +172,21 @@ code's number and days, so the digits, the routes and the store are outside it.
 - No route checks a reading's digits without first charging a try to a rate limit. The try is given
   back only if they were right.
 
-The first four are about the function that does each route's work. They stop short of the handler's
+The first five are about the function that does each route's work. They stop short of the handler's
 few lines around it, the JSON and the log. All of the proofs are about calls that return, but an
 account's readings and retirements are also proved not to panic, short of trillions of codes.
 
-**Only checked on every change:** no kit is on two accounts, and no two kits have the same secret.
+**Only checked on every change:** no two kits have the same secret.
 
 **Only tested:** how digits and check digits are worked out and compared, that the service's window
 is no wider than five codes, which codes are named as skipped, which tokens sign in and which count as
 the office's, how many wrong check digits each caller gets, finding a kit by its serial, that a sale
-or a swap is saved as it was asked for, which refusal a reversal gets, the unlock, `to_type` and
-`resend` in a reply and its other numbers and lists, idempotency keys, races, crashes, data from before
-there were reversals, and the largest plan. Tests also look for a secret or the right check digits in
+is saved as it was asked for, which refusal a reversal or a swap gets, the unlock, `to_type` and
+`resend` in a reply and its other numbers and lists, idempotency keys, races, crashes, data from
+earlier releases, and the largest plan. Tests also look for a secret or the right check digits in
 whole responses and the log, and search for a request that gets a 500. Random households type the
-routes' codes into model kits, have payments reversed, and have to end up with just the days that they
-paid for once they've repaid their advance.
+routes' codes into model kits, have payments reversed and kits put back, and have to end up with just
+the days that they paid for once they've repaid their advance.
 
 **Taken on trust:** that real kits behave as described above, that HMAC-SHA-256 can't be forged, that
 a retired kit is really out of use, and that its last reading or estimate is right. Check digits show

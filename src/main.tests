@@ -652,6 +652,17 @@ test "a repayment resends the reversed codes that are waiting on the kit in the 
   })
 }
 
+test "an advance that's repaid on a spare has its codes to resend once the kit is put back" {
+  with_account(() => {
+    digits = buy([350])[0]
+    _ = reverse("B0")
+    _ = swap_to("SK-2")
+    expect numbers(pay("R1", 350), "resend") == []
+    expect not swap_to("SK-1").contains(digits)
+    expect look_up("R1").text_at("resend.0.digits") == digits
+  })
+}
+
 test "a household whose kit has passed a resent code gets those days from a reading" {
   with_account(() => {
     var kit = kit_that_skipped_a_week()

@@ -151,7 +151,7 @@ code's number and days, so the digits, the routes and the store are outside it.
   receipt has.
 
 It's also proved that no route lists a kit on two accounts, or twice on one, so a kit only ever belongs
-to one household. That takes it that older data doesn't either. Each change and each start also checks
+to one household. The proof assumes that of data from earlier releases. Each change also checks
 that no kit is on two accounts.
 
 **Proved of the replies:**

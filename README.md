@@ -94,7 +94,8 @@ big-endian, modulo 10^8.
 - A retired kit can't be put back, since it could still accept codes whose days were replaced. So don't
   retire a kit that's expected back from the workshop.
 - A spare stays with its household for good, even if the swap was a mistake.
-- A swap that's sent again after a later one is carried out again, unless it has an `idempotency-key`.
+- A swap that's sent again after a later one is carried out again, unless the same caller repeats its
+  `idempotency-key` within a day.
 - If an advance is repaid while a kit is out, that reply doesn't resend the kit's reversed codes, and
   nor does the swap that puts it back. Look the payment up again then, or list the kit's codes.
 - After a restore from an older backup, code numbers are issued again. A kit that took the lost ones
@@ -110,33 +111,36 @@ big-endian, modulo 10^8.
 - Its days add up to exactly what it paid for plus what's advanced, and it has none advanced once it's
   paid off.
 - A payment repays advanced days first. Its code has the rest of the days that it bought, or is the
-  unlock if it reached the price. Replaced days cancel advanced ones first in the same way.
-- A reversal changes no kit or code, and advances exactly the days that are no longer bought. It's
-  refused exactly if the account is paid in full and would no longer be.
-- The states worked out from the waiting codes are exactly those that some order of typing leads to,
-  and a checked reading of a kit that isn't retired is accepted exactly if it's one of them.
+  unlock if it reached the price.
+- Replaced days cancel advanced ones first. The rest get a code, unless the account is paid off.
+- A reversal changes no kit or code, and advances exactly the days that are no longer bought. An
+  account that's paid in full stays so.
+- The states worked out from the waiting codes are exactly those that some order of typing leads to.
+  Until a kit is retired, a reading with the right check digits is accepted exactly if it's one of them.
 - A reading leaves the kit settled as its display shows, and only days on settled codes are replaced.
 - A swapped-out kit can be retired on such a reading, or on any estimate up to its waiting days. The
   estimate is then the number of days replaced.
 - Neither a reading nor a retirement changes another kit, except to give the one in the house its
   replacement code.
-- Putting a kit back changes no code, and adds none but the unlock, if the account is paid in full and
+- Putting a kit back changes no code. It only adds one, the unlock, if the account is paid in full and
   that kit has none.
-- An account that's paid in full has an unlock as the last code of its current kit, through any
-  swaps. No other account has one.
+- Once an account is paid in full, the last code of the kit in the house is an unlock, through any
+  swaps. Until then, none of its kits has one.
 
-**Proved of a household,** through any history of payments, reversals, typing, swaps to new or
-earlier kits, true readings and retirements that give the kit's real final state (src/household.stet):
+**Proved of a household,** through any history of payments, reversals, typing, readings, swaps and
+retirements (src/household.stet). This assumes that readings are true, that a retirement gives the
+kit's real final state, and that nobody types a code into a retired kit.
 - A kit's true display is believed, however late it's reported, unless a later one already has been
   or the kit is retired.
-- Its kits never get more days than it paid for plus what's advanced, or than its account once held
-  the money for. They get no unlock before it has paid in full.
+- Its kits never get more days than it paid for plus what's advanced, nor an unlock before it has paid
+  in full.
+- Reversals can't pile up free days: its kits never get more than its highest total paid would buy.
 - Once its other kits are retired, one reading and typing the waiting codes in order gives it exactly
   the days that it paid for plus any that are still advanced, or unlocks its kit if it has paid in
   full.
 
 That proof runs the service's own accounts beside a model of the kit above. The model is handed each
-code's number and days, so the digits, the routes and the store are outside it.
+code's number and days, so the digits, the routes and the store are outside the proof.
 
 **Proved of every route,** and also checked on each change:
 - No secret changes, and a payment only changes by being reversed, once.
@@ -154,40 +158,49 @@ It's also proved that no route lists a kit on two accounts, or twice on one, so 
 to one household. The proof assumes that of data from earlier releases. Each change also checks
 that no kit is on two accounts.
 
-**Proved of the replies:**
+**Proved of a route's work and its reply,** leaving out the few lines that pass the request in, the
+JSON and the log:
 - A repeated receipt changes nothing, even if it's reversed. A payment's reply shows its saved amount,
   days repaid and code, and whether it's reversed. The code has its digits exactly while it's waiting.
 - A reversal is accepted exactly if none of its 404s or 409s applies, and is saved as it was asked
   for. One that's refused or repeated changes nothing.
-- A swap is accepted exactly if the account exists, and the kit is registered and nobody has had it, or
-  is the account's own and neither in the house nor retired. That kit is then saved and shown as
-  installed. No swap changes a payment or another account, or its own account's plan, total paid or
-  days used, waiting, replaced, advanced or covered. One that's refused changes nothing.
+- An account can swap to any registered kit that nobody has had, or to one of its own that's neither
+  in the house nor retired, and to no other. That kit is then saved and shown as installed.
+- A swap changes no payment or other account, nor its own account's plan, total paid or counts of days.
+  One that's refused changes nothing.
 - A reading or a final reading is taken only if its check digits pass under that kit's secret.
 - A reply or a refusal depends on a secret only through the digits of waiting codes, and whether the
   check digits that were sent are right (src/privacy.stet). That covers every route but `POST /kits`,
   which tells the office if a secret is taken. It says nothing about timing.
+
+**Proved of who may call:**
 - Every route but the health check needs a caller who's signed in, and a reading is the only write
   that isn't kept for the office.
 - No route checks a reading's digits without first charging a try to a rate limit. The try is given
   back only if they were right.
 
-The first five are about the function that does each route's work. They stop short of the handler's
-few lines around it, the JSON and the log. All of the proofs are about calls that return, but an
-account's readings and retirements are also proved not to panic, short of trillions of codes.
+The proofs don't rule out a panic, except in an account's own work on a reading or a retirement (short
+of trillions of codes).
 
 **Only checked on every change:** no two kits have the same secret.
 
-**Only tested:** how digits and check digits are worked out and compared, that the service's window
-is no wider than five codes, which codes are named as skipped, which tokens sign in and which count as
-the office's, how many wrong check digits each caller gets, finding a kit by its serial, that a sale
-is saved as it was asked for, which refusal a reversal or a swap gets, the unlock, `to_type` and
-`resend` in a reply and its other numbers and lists, idempotency keys, races, crashes, data from
-earlier releases, and the largest plan. Tests also look for a secret or the right check digits in
-whole responses and the log, and search for a request that gets a 500. Random households type the
-routes' codes into model kits, have payments reversed and kits put back, and have to end up with just
-the days that they paid for once they've repaid their advance.
+**Only tested:**
+- How a code's digits and the check digits are worked out and compared, and that the service's window
+  is no wider than five codes.
+- Which codes are named as skipped.
+- In a reply: the `unlock`, `replacement`, `to_type` and `resend`, the lists of codes and states, and
+  any number that isn't named above. So it's proved that the right codes are saved, but only tested
+  that these fields pass them on.
+- Which tokens sign in, which count as the office's, and how many wrong check digits each caller gets.
+- Finding a kit by its serial, saving a sale as it was asked for, and which refusal a request gets.
+- Idempotency keys, races, crashes, data from earlier releases, and the largest plan.
+
+Tests also look for a secret or the right check digits in whole responses and the log, and search for
+a request that gets a 500. Random households type the routes' codes into model kits, have payments
+reversed and kits put back, and have to end up with just the days that they paid for once they've
+repaid their advance.
 
 **Taken on trust:** that real kits behave as described above, that HMAC-SHA-256 can't be forged, that
 a retired kit is really out of use, and that its last reading or estimate is right. Check digits show
-that a kit once had that display, and not that it still does.
+that a kit once had that display, and not that it still does. The proofs also assume that no saved
+change is lost, so they don't hold across a restore from an older backup (see Known limits).

@@ -58,3 +58,53 @@ hurt a household or the seller. The worst are first. Plans are 50 a day for 30 d
    the spare gets 409 `kit_taken`, though it has no code.
 10. **Should the limit on wrong check digits outlast a restart?** An agent who had used all 100 got 100
     more. README.md's one chance in 200 a year leaves that out, and is for each caller.
+
+## 2027-01-09, a second review, of 7612d8f
+
+**No bug found.** The code is the same as above, so I looked where that review didn't.
+
+### What I tried
+All of it ran against the built server.
+- Many households: 30,000 accounts with 300,000 payments, and 240 that paid daily for three years.
+  No payment took over 0.03 s, and a restart took under a second. One account had 2,000 swaps.
+- 88 readings and pages of states at once, on ten-year plans, beside payments. All were answered within
+  5 s. With `STET_MEMORY` at 256M or 128M, some got 503 or 507, and the server stayed up.
+- Repeats and lookups of a receipt racing its first report, through 20 stops and kills, and with writes
+  failing at a limit on file size. Every code that anyone was shown was kept, with the same digits.
+  Another 25 kills, all but one while the journal was being compacted, lost no answered payment.
+- Random data taken from 454f2a7 through 40acf09 to this build, with a kill before each upgrade. No
+  field of a reply changed. Both older builds then refused the data, and it still read the same here.
+- 4,000 small kits against a list of every order of typing. The states matched, and so did each fate
+  in a reading or a retirement, so none was called `uncertain` that could have been told.
+- Reversals whose body was empty, cut short, chunked, compressed, a form or not an object. No damaged
+  move was taken for a plain reversal. Huge page and code numbers, and badly set tokens.
+- Right and wrong check digits mixed for 130 s, from 12 threads. Just 102 wrong ones were answered.
+
+### For the owner to decide
+These carry on from the ten above. I saw each one, and none is in README.md's known limits. The worst
+are first, and plans are again 50 a day for 30 days.
+
+11. **Should a mistyped sale or secret have a remedy?** Sell a kit at 5 a day in place of 50. Even
+    before any payment, it can't be sold again (409 `id_taken` or `kit_taken`) or registered under
+    another serial (409 `secret_taken`), and 150 shillings unlock it. A kit that's registered with the
+    wrong secret refuses every code, and its readings get 422 `misread`. The only way out that I found
+    is to register it under a made-up serial, swap to that, and retire the real one on an estimate.
+12. **Should a token that's in both settings be refused?** With the same token for `olive` in
+    `OFFICE_TOKENS` and `amos` in `AGENT_TOKENS`, the server starts with no warning, and that agent can
+    record payments. An agent who only shares a clerk's name can use up that clerk's tries at check digits.
+13. **Should codes for reversed money be handed out before they're paid for?** Pay 1450 and reverse it.
+    The next reading's `to_type` has the 29-day code, with nothing to say that it's unpaid. So does the
+    `resend` of a payment of 50, even in the reply that reverses that 50. That's as the ticket on
+    reversals has it, but it gives 29 days to a household that may never have had the code, and has
+    paid nothing.
+14. **Should a repayment also resend the household's own waiting codes?** This adds a case to question
+    4. Five payments by strangers buy codes 1 to 5, so my kit refuses my own code 6, for 7 days. Theirs
+    are reversed, and I pay 300. I'm sent codes 1 to 5 and 7, and typing those in order skips code 6. I
+    have 6 of my 13 days until there's a reading.
+15. **Should a move's receipt be kept apart from mobile money's?** Move 350 to A2 as D2. If a real
+    payment of 350 to A2 is then reported as D2, it gets 200 as a repeat, and isn't credited.
+16. **Should the service record who reversed what?** A reversal's line in the log has the clerk and the
+    time, but no receipt. No reply names the clerk or the time. Swaps and retirements are the same.
+17. **Should a kit's code numbers stop at 9999?** They go on to `10010 0001 4716 5246`, which isn't the
+    format in README.md. It took 10,000 payments on one kit, with 8,000 of them reversed, so I don't
+    count it as something that a household could meet.

@@ -1005,6 +1005,63 @@ test "a kit that was swapped out before kits could be put back can be put back" 
   })
 }
 
+// Runs a scene in which accounts A1 to A7 have kits SK-1 to SK-7, and SK-8 is in stock.
+fn with_seven_accounts(scene: fn()) {
+  with_server(() => {
+    for n in 1..=8 { expect register("SK-{n}").status() == 201 }
+    for n in 1..=7 { expect open("A{n}", "SK-{n}").status() == 201 }
+    scene()
+  })
+}
+
+// Buys a kit's first codes for a day each, under receipts such as P1, P2 and P3.
+fn buy_days(prefix: Str, count: Int, account: Str) {
+  for n in 1..=count {
+    expect pay("{prefix}{n}", 50, account).int_at("code.number") == n
+  }
+}
+
+// The digits of the codes in one of a reply's lists.
+fn digits_in(reply: Reply, list: Str) -> List<Text> {
+  List.filled_by(reply.int_at("{list}.size"), i => reply.text_at("{list}.{i}.digits"))
+}
+
+test "a household that lost five texts and then paid off is told what to type before its unlock" {
+  with_seven_accounts(() => {
+    buy_days("P", 5, "A1")
+    expect numbers(look_up("P5"), "account.before_unlock") == []
+    last = pay("P6", 1250)
+    expect last.text_at("code.digits").starts_with("0006 9999 ")
+    expect last.json_at("account.before_unlock") == "[{look_up("P1").json_at("code")}]"
+
+    var kit = Hardware { serial: "SK-1" }
+    expect not kit.enter(last.text_at("code.digits"))
+    expect kit.enter(last.text_at("account.before_unlock.0.digits"))
+    expect numbers(report(kit), "account.before_unlock") == []
+    expect kit.enter(last.text_at("code.digits")) and kit.is_unlocked
+  })
+}
+
+test "a kit that's put back ten codes behind comes with what to type before its unlock" {
+  with_seven_accounts(() => {
+    buy_days("P", 10, "A2")
+    _ = swap_to("SK-8", "A2")
+    last = pay("P11", 1000, "A2")
+    expect last.text_at("code.kit") == "SK-8" and last.int_at("account.unlock.number") == 1
+    expect numbers(last, "account.before_unlock") == []
+
+    back = swap_to("SK-2", "A2")
+    expect back.int_at("unlock.number") == 11 and numbers(back, "before_unlock") == [1, 6]
+    var kit = Hardware { serial: "SK-2" }
+    for digits in digits_in(back, "before_unlock") { expect kit.enter(digits) }
+    expect kit.enter(back.text_at("unlock.digits")) and kit.is_unlocked
+
+    kill()
+    start([])
+    expect agent().get("/accounts/A2").body == back.body
+  })
+}
+
 // Sends this the same way each time, as a client does that retries.
 fn post_with_key(path: Str, body: Str) -> Reply {
   office().with_header("idempotency-key", "key{path.replace("/", "-")}").post(path, body)

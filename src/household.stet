@@ -137,6 +137,15 @@ pub proof fn nothing_is_free(home: Household) {
   }
 }
 
+// A household that has paid in full needs no visit. Whichever codes it had typed or lost, the ones
+// that its account shows unlock the kit in the house.
+pub fn Household.types_unlock(edit self) {
+  require @account.paid >= @account.plan.daily_price * @account.plan.days
+  claim @kits[@in_house].now().is_unlocked
+
+  @types(@in_house, @account.installed().codes.size)
+}
+
 // Whatever went before, one visit makes it all good once the other kits are retired. The agent
 // reads the kit in the house, and types its waiting codes in order.
 pub fn Household.catches_up(edit self) {

@@ -1380,3 +1380,26 @@ test "whatever a household does, it gets what it paid for and no more" (events: 
       == min(home.paid / 50, 30)
   })
 }
+
+test "whatever a household typed or lost, what its paid-off account shows unlocks its kit" (
+  events: List<Event>,
+) {
+  set_time_limit(120s)
+  with_account(() => {
+    var home = Household {}
+    for _ in 0..9 { home.live_through(:pays(50)) }
+    for event in events { home.live_through(event) }
+    home.make_payment(1500)
+
+    account = agent().get("/accounts/A1")
+    (read_at, unlock) = (home.read_at[home.in_house], account.int_at("unlock.number"))
+    for last_code in read_at..unlock {
+      var kit = Hardware { serial: home.kits[home.in_house].serial, last_code }
+      for digits in digits_in(account, "before_unlock") { _ = kit.enter(digits) }
+      expect kit.enter(account.text_at("unlock.digits")) and kit.is_unlocked
+    }
+
+    waiting = List.filled_by(unlock, number => number).filter(number => number > read_at)
+    expect numbers(account, "before_unlock") == waiting.filter(number => (unlock - number) % 5 == 0)
+  })
+}

@@ -16,7 +16,8 @@
 4. Whichever messages I lost, and in whatever order I typed the rest, the service believes my kit's
    display and makes good every day that I skipped, by cancelling an advanced day or with a code.
 5. Once I've paid in full, and no sooner, the kit in my house has a permanent unlock, even if it's
-   not the kit that I started with.
+   not the kit that I started with. Typing `before_unlock` in order and then the unlock unlocks it,
+   whichever codes I had typed or lost.
 6. A code that I was sent never changes, and nobody outside the office can make one up.
 7. Once one of my codes is settled or a kit of mine is retired, that's final.
 8. My receipt always names the code that it bought.
@@ -37,7 +38,6 @@
   the office.
 - Days that a fully paid kit skipped get no code, since typing that first would skip the unlock.
   They're counted as covered by the unlock.
-- The unlock obeys the window too, so a kit that's over five codes behind needs earlier ones first.
 - Serials, account ids and receipts are 1 to 40 capital letters, digits or hyphens.
 - A receipt that's sent again with another account or amount is refused, even once it's reversed.
 - A reversal takes the whole amount, and is final. The same one again gets 200 and changes nothing.

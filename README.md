@@ -42,6 +42,15 @@ and *replaced* once it can't be. So `issued = used + waiting + replaced`, and
 `days_bought + days_advanced = used + waiting + days_covered_by_unlock`. The last is 0 until the kit
 is paid off.
 
+## The unlock
+
+A kit refuses its unlock if it's over five codes behind. So wherever an account is shown,
+`before_unlock` has the codes numbered 5, 10, 15 and so on below its `unlock` that are still waiting on
+the kit in the house, lowest first. It's empty if there are none, or there's no unlock.
+
+If the unlock is refused, text the household those codes, to type in order and then the unlock again.
+The kit refuses any that it has already passed, which does no harm.
+
 ## Swaps
 
 A swap takes a kit that nobody has had, or one that the same account had earlier and hasn't retired.
@@ -135,6 +144,8 @@ kit's real final state, and that nobody types a code into a retired kit.
 - Its kits never get more days than it paid for plus what's advanced, nor an unlock before it has paid
   in full.
 - Reversals can't pile up free days: its kits never get more than its highest total paid would buy.
+- Once it has paid in full, typing `before_unlock` in order and then the unlock unlocks the kit in the
+  house, whichever codes it had typed or lost.
 - Once its other kits are retired, one reading and typing the waiting codes in order gives it exactly
   the days that it paid for plus any that are still advanced, or unlocks its kit if it has paid in
   full.
@@ -162,6 +173,8 @@ that no kit is on two accounts.
 JSON and the log:
 - A repeated receipt changes nothing, even if it's reversed. A payment's reply shows its saved amount,
   days repaid and code, and whether it's reversed. The code has its digits exactly while it's waiting.
+- An account is shown with the `unlock` and `before_unlock` that the household's proof types. They
+  have their digits exactly while they're waiting.
 - A reversal is accepted exactly if none of its 404s or 409s applies, and is saved as it was asked
   for. One that's refused or repeated changes nothing.
 - An account can swap to any registered kit that nobody has had, or to one of its own that's neither
@@ -188,9 +201,10 @@ of trillions of codes).
 - How a code's digits and the check digits are worked out and compared, and that the service's window
   is no wider than five codes.
 - Which codes are named as skipped.
-- In a reply: the `unlock`, `replacement`, `to_type` and `resend`, the lists of codes and states, and
-  any number that isn't named above. So it's proved that the right codes are saved, but only tested
-  that these fields pass them on.
+- In a reply: the `replacement`, `to_type` and `resend`, the lists of codes and states, and any number
+  that isn't named above. So it's proved that the right codes are saved, but only tested that these
+  fields pass them on.
+- That `before_unlock` has no more codes than it needs.
 - Which tokens sign in, which count as the office's, and how many wrong check digits each caller gets.
 - Finding a kit by its serial, saving a sale as it was asked for, and which refusal a request gets.
 - Idempotency keys, races, crashes, data from earlier releases, and the largest plan.

@@ -1,6 +1,6 @@
 // One household's purchase: what they've paid, and the codes that they got for it.
 import server/store
-import ./keypad { Days, Display, Grant, max_days }
+import ./keypad { Days, Display, Grant, max_days, window }
 import ./kit { Code, Kit, LastState, Refusal, total_replaced }
 
 pub type Shillings = Int where 1 <= it <= 100_000_000
@@ -64,6 +64,15 @@ pub fn Account.index_of(self, serial: Str) -> Size {
 }
 
 pub fn Account.is_paid_off(self) -> Bool { @paid >= @plan.price() }
+
+// The numbers of the waiting codes that lead up to the unlock, each a window from the next.
+// Wherever the kit in the house has got to, one of these or the unlock is within its reach.
+pub fn Account.before_unlock(self) -> List<Int> {
+  (settled, unlock) = (@installed().settled(), @installed().codes.size)
+  if not @is_paid_off() or settled == unlock { return [] }
+  count = (unlock - settled - 1) / window
+  List.filled_by(count, i => unlock - (count - i) * window)
+}
 
 // There's no code if the payment makes up no whole day, or if all of its days repay advanced ones.
 pub data Purchase { days_repaid: Days, code: CodeId? }

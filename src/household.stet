@@ -143,7 +143,22 @@ pub fn Household.types_unlock(edit self) {
   require @account.paid >= @account.plan.daily_price * @account.plan.days
   claim @kits[@in_house].now().is_unlocked
 
-  @types(@in_house, @account.installed().codes.size)
+  (index, record) = (@in_house, @account.installed())
+  steps = @account.before_unlock()
+  proof never_goes_back(
+    @kits[index].history,
+    record.codes,
+    @kits[index].reported,
+    @kits[index].history.size - 1,
+  )
+  for done, number in steps {
+    invariant is_tracked(@kits[index], record)
+    invariant @kits[index].now().last_code + 5 >= (steps.get(done) else record.codes.size)
+
+    @kits[index].enter(number, record.codes[number - 1])
+  }
+
+  @types(index, record.codes.size)
 }
 
 // Whatever went before, one visit makes it all good once the other kits are retired. The agent

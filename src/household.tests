@@ -13,6 +13,14 @@ test "a reading that arrives late is believed, and so is the next one" {
   expect home.kits[0].now().total_days == 11 and home.account.kits[0].replaced == 12
 }
 
+test "a household that lost eleven texts unlocks its kit without a visit" {
+  var home = new_home()
+  for _ in 0..11 { home.pays(50) }
+  home.pays(950)
+  home.types_unlock()
+  expect home.kits[0].history.map(memory => memory.last_code) == [0, 2, 7, 12]
+}
+
 type Pick = Int where 0 <= it <= 7
 type Installment = Int where 1 <= it <= 400
 

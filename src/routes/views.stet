@@ -100,9 +100,18 @@ pub data AccountView is Json {
   installed: Text,
   kits: List<KitView>,
   unlock: CodeView?,
+  before_unlock: List<CodeView>,
 }
 
 pub fn AccountView.new(state: State, id: Str, account: Account) -> AccountView {
+  // It has the codes that `Household.types_unlock` is proved to need.
+  spec kit = account.installed()
+  spec steps = account.before_unlock()
+  claim (result.unlock is not none) == account.is_paid_off()
+  claim if result.unlock is some(unlock) { unlock.shows(state, kit, kit.codes.size) }
+  claim result.before_unlock.size == steps.size
+  claim every at, number in steps { result.before_unlock[at].shows(state, kit, number) }
+
   (plan, paid, installed) = (account.plan, account.paid, account.installed())
   AccountView {
     id,
@@ -124,6 +133,7 @@ pub fn AccountView.new(state: State, id: Str, account: Account) -> AccountView {
     } else {
       none
     },
+    before_unlock: account.before_unlock().map(number => CodeView(state, installed, number)),
   }
 }
 

@@ -1062,6 +1062,47 @@ test "a kit that's put back ten codes behind comes with what to type before its 
   })
 }
 
+// A stranger buys a kit's first codes, the household buys a week, and the stranger's are reversed.
+fn buy_week_behind_strangers(count: Int, account: Str) {
+  buy_days("X", count, account)
+  expect pay("R1", 350, account).int_at("code.number") == count + 1
+  for n in 1..=count { expect reverse("X{n}").status() == 201 }
+}
+
+test "a household whose code was held up by five reversed ones is resent its own too" {
+  with_seven_accounts(() => {
+    buy_week_behind_strangers(5, "A3")
+    repaid = pay("R2", 300, "A3")
+    expect repaid.int_at("days_repaid") == 5
+    expect repaid.text_at("code.digits").starts_with("0007 0001 ")
+    expect numbers(repaid, "resend") == [1, 2, 3, 4, 5, 6]
+
+    var kit = Hardware { serial: "SK-3" }
+    for digits in digits_in(repaid, "resend") { expect kit.enter(digits) }
+    expect kit.enter(repaid.text_at("code.digits")) and kit.total_days == 13
+
+    later = pay("R3", 50, "A3")
+    expect later.int_at("code.number") == 8 and numbers(later, "resend") == []
+    expect reverse("R3").status() == 201
+    again = pay("R2", 300, "A3")
+    expect again.status() == 200 and numbers(again, "resend") == [1, 2, 3, 4, 5, 6]
+  })
+}
+
+test "behind four reversed codes, only those are resent, and never one after the payment's own" {
+  with_seven_accounts(() => {
+    buy_week_behind_strangers(4, "A4")
+    repaid = pay("R2", 250, "A4")
+    expect repaid.int_at("days_repaid") == 4
+    expect repaid.text_at("code.digits").starts_with("0006 0001 ")
+    expect numbers(repaid, "resend") == [1, 2, 3, 4]
+
+    _ = pay("R3", 50, "A4")
+    expect reverse("R3").int_at("code.number") == 7
+    expect numbers(pay("R2", 250, "A4"), "resend") == [1, 2, 3, 4]
+  })
+}
+
 // Sends this the same way each time, as a client does that retries.
 fn post_with_key(path: Str, body: Str) -> Reply {
   office().with_header("idempotency-key", "key{path.replace("/", "-")}").post(path, body)

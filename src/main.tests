@@ -1270,7 +1270,7 @@ type Household {
 }
 
 // `code` is the number of the code that it bought, for the `kit` that was then in the house.
-data Sent { amount: Int, kit: Size, code: Int?, is_reversed: Bool = false }
+data Sent { amount: Int, kit: Size, code: Int?, days_repaid: Int, is_reversed: Bool = false }
 
 type Installment = Int where 1 <= it <= 400
 type Pick = Int where 0 <= it <= 7
@@ -1302,11 +1302,33 @@ fn Household.make_payment(edit self, amount: Int) {
   has_code = @days_bought() - had > repaid
   expect reply.contains(`"code":`) == has_code
 
-  reversed = @payments.filter(sent => sent.is_reversed and sent.kit == @in_house)
-  waiting = reversed.filter_map(sent => sent.code).filter(number => number > @read_at[@in_house])
-  expect numbers(reply, "resend") == if repaid > 0 { waiting } else { [] }
   code = if has_code { reply.int_at("code.number") } else { none }
-  @payments.push(Sent { amount, kit: @in_house, code })
+  sent = Sent { amount, kit: @in_house, code, days_repaid: repaid }
+  @payments.push(sent)
+  @check_resend(sent, reply)
+}
+
+// The numbers of the reversed codes that are waiting on the kit in the house.
+fn Household.reversed_codes(self) -> List<Int> {
+  reversed = @payments.filter(sent => sent.is_reversed and sent.kit == @in_house)
+  reversed.filter_map(sent => sent.code).filter(number => number > @read_at[@in_house])
+}
+
+// The last of the first five of those that are numbered in a row.
+fn Household.fifth_in_a_row(self) -> Int? {
+  reversed = @reversed_codes()
+  reversed.first_where(last => [1, 2, 3, 4].all(back => reversed.has(last - back)))
+}
+
+fn Household.check_resend(self, sent: Sent, reply: Reply) {
+  var expected = if sent.days_repaid > 0 { @reversed_codes() } else { [] }
+  if not expected.is_empty() and @fifth_in_a_row() is some(fifth) {
+    issued = reply.int_at("account.kits.{@in_house}.codes_issued")
+    for number in fifth + 1..=issued { expected.push_unique(number) }
+  }
+
+  if sent.kit == @in_house and sent.code is some(own) { expected.retain(number => number < own) }
+  expect numbers(reply, "resend") == expected.sorted()
 }
 
 fn Household.lose_payment(edit self, index: Int) {
@@ -1442,5 +1464,53 @@ test "whatever a household typed or lost, what its paid-off account shows unlock
 
     waiting = List.filled_by(unlock, number => number).filter(number => number > read_at)
     expect numbers(account, "before_unlock") == waiting.filter(number => (unlock - number) % 5 == 0)
+  })
+}
+
+// Wherever the kit in the house has got to, typing a repayment's `resend` and then its own code
+// doesn't skip that code, or any that five reversed ones were holding up.
+fn Household.check_typing(self, sent: Sent, reply: Reply) {
+  own = if sent.kit == @in_house { sent.code } else { none }
+  var messages = digits_in(reply, "resend")
+  if own is some(number) and number > @read_at[@in_house] {
+    messages.push(reply.text_at("code.digits"))
+  }
+
+  fifth = @fifth_in_a_row()
+  for last_code in @read_at[@in_house]..reply.int_at("account.kits.{@in_house}.codes_issued") {
+    var kit = Hardware { serial: @kits[@in_house].serial, last_code }
+    for digits in messages {
+      was = kit.last_code
+      _ = kit.enter(digits)
+      for skipped in was + 1..kit.last_code {
+        expect own != skipped and not (fifth is some(last) and skipped > last)
+      }
+    }
+  }
+}
+
+type RunLength = Int where 1 <= it <= 6
+data Run { length: RunLength, is_reversed: Bool }
+
+test "whichever codes are reversed, typing what a repayment shows skips none that they held up" (
+  runs: List<Run>,
+  events: List<Event>,
+) {
+  set_time_limit(120s)
+  with_account(() => {
+    var home = Household {}
+    are_reversed = runs.first_items(4).flat_map(run => List.filled(run.length, run.is_reversed))
+    for _ in are_reversed { home.make_payment(50) }
+    for index, is_reversed in are_reversed {
+      if is_reversed { home.lose_payment(index) }
+    }
+
+    home.make_payment(50 * home.advanced + 50)
+    for event in events { home.live_through(event) }
+    for index, sent in home.payments {
+      reply = look_up("R{index}")
+      if sent.days_repaid > 0 and not sent.is_reversed { home.check_typing(sent, reply) }
+      home.check_resend(sent, reply)
+    }
   })
 }

@@ -90,6 +90,9 @@ pub fn show_payment(state: State, receipt: Str) -> Paid {
 }
 
 pub fn outcome(state: State, receipt: Str, payment: Payment) -> Paid {
+  claim result.resends_in_order(state, payment)
+  claim result.resends_enough(state, payment)
+
   account = state.accounts.get(payment.account) else panic("an account is never removed")
   Paid {
     receipt,
@@ -114,6 +117,8 @@ pub spec fn Paid.shows(self, state: State, payment: Payment) -> Bool {
     and @reversed == (payment.reversal is not none)
     and @days_repaid == payment.days_repaid
     and @shows_code_of(state, payment)
+    and @resends_in_order(state, payment)
+    and @resends_enough(state, payment)
 }
 
 spec fn Paid.shows_code_of(self, state: State, payment: Payment) -> Bool {
@@ -122,4 +127,40 @@ spec fn Paid.shows_code_of(self, state: State, payment: Payment) -> Bool {
     and state.accounts.row(payment.account) is some(account)
     and account.kits.get(id.kit) is some(kit)
     and view.shows(state, kit, id.number)
+}
+
+// Typing a code skips any below it that the kit hasn't had. So `resend` has waiting codes in order,
+// and none that would skip the payment's own.
+spec fn Paid.resends_in_order(self, state: State, payment: Payment) -> Bool {
+  account = state.accounts.row(payment.account) else return false
+  kit = account.installed()
+  (every i in 1..@resend.size { @resend[i - 1].number < @resend[i].number })
+    and every code in @resend {
+      code.shows(state, kit, code.number) and may_type_first(payment, account, code.number)
+    }
+}
+
+// A repayment resends each reversed code. Five in a row may have kept the kit from taking any later
+// one, so it leaves out none of those either.
+spec fn Paid.resends_enough(self, state: State, payment: Payment) -> Bool {
+  account = state.accounts.row(payment.account) else return false
+  payment.days_repaid == 0 or every number in 1..=account.installed().codes.size {
+    is_needed = state.is_reversed(payment.account, account.in_house(), number)
+      or is_held_up(state, payment.account, account, number)
+    if is_needed and may_type_first(payment, account, number) {
+      any code in @resend { code.number == number }
+    }
+  }
+}
+
+spec fn is_held_up(state: State, id: Str, account: Account, number: Int) -> Bool {
+  any first in account.installed().settled() + 1..=number - 5 {
+    every other in first..first + 5 { state.is_reversed(id, account.in_house(), other) }
+  }
+}
+
+// Whether this code is waiting on the kit in the house, and isn't the payment's own or a later one.
+spec fn may_type_first(payment: Payment, account: Account, number: Int) -> Bool {
+  account.installed().settled() < number <= account.installed().codes.size
+    and if payment.code is some(own) and own.kit == account.in_house() { number < own.number }
 }

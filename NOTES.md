@@ -29,6 +29,8 @@
 13. Once my advance is repaid, I've been given exactly the days that I paid for, and no day twice.
 14. A kit only ever belongs to one household.
 15. Putting my kit back changes nothing that I've paid or owe.
+16. When five reversed codes in a row are waiting, typing my repayment's `resend` and then my new code
+    skips none of my codes after them.
 
 ## Other rules
 - Amounts are whole shillings, up to 100,000,000, and a plan has at most 3,650 days.

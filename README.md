@@ -71,7 +71,9 @@ reaches the price still gets the unlock.
 
 If a payment repaid any days, text the household its `resend` codes, in order, before its own. They're
 the codes of reversed payments that are still waiting on the kit in the house, and may have gone to a
-stranger.
+stranger. If five of those are numbered in a row, the kit may have refused the household's own later
+codes, so `resend` also has every waiting code after them. It always stops before the payment's own
+code, if that's on the kit in the house.
 
 A reversal answers with the payment's reply, which has `reversed` and, for a move, `moved_to`. A move
 adds the new payment's reply as `moved`. That's an ordinary payment, which can be reversed in turn.
@@ -175,6 +177,9 @@ JSON and the log:
   days repaid and code, and whether it's reversed. The code has its digits exactly while it's waiting.
 - An account is shown with the `unlock` and `before_unlock` that the household's proof types. They
   have their digits exactly while they're waiting.
+- A payment's `resend` has only codes that are waiting on the kit in the house, in order and with their
+  digits, and stops before its own. If it repaid days, then up to there it has every reversed code
+  that's waiting, and every code after five of those in a row.
 - A reversal is accepted exactly if none of its 404s or 409s applies, and is saved as it was asked
   for. One that's refused or repeated changes nothing.
 - An account can swap to any registered kit that nobody has had, or to one of its own that's neither
@@ -201,10 +206,11 @@ of trillions of codes).
 - How a code's digits and the check digits are worked out and compared, and that the service's window
   is no wider than five codes.
 - Which codes are named as skipped.
-- In a reply: the `replacement`, `to_type` and `resend`, the lists of codes and states, and any number
-  that isn't named above. So it's proved that the right codes are saved, but only tested that these
-  fields pass them on.
-- That `before_unlock` has no more codes than it needs.
+- In a reply: the `replacement` and `to_type`, the lists of codes and states, and any number that isn't
+  named above. So it's proved that the right codes are saved, but only tested that these fields pass
+  them on.
+- That `before_unlock` and `resend` have no more codes than they need, finding which codes are reversed,
+  and what a kit does when `resend` is typed into it.
 - Which tokens sign in, which count as the office's, and how many wrong check digits each caller gets.
 - Finding a kit by its serial, saving a sale as it was asked for, and which refusal a request gets.
 - Idempotency keys, races, crashes, data from earlier releases, and the largest plan.

@@ -6,6 +6,7 @@ import server/rules
 import server/verbs { Verbs }
 import /src/account { Account, Purchase, Shillings }
 import /src/ids { AccountId, Receipt }
+import /src/keypad { window }
 import /src/state { database, Payment, State }
 import ./views { AccountView, CodeView }
 
@@ -94,6 +95,7 @@ pub fn outcome(state: State, receipt: Str, payment: Payment) -> Paid {
   claim result.resends_enough(state, payment)
 
   account = state.accounts.get(payment.account) else panic("an account is never removed")
+  resent = if payment.days_repaid > 0 { to_resend(state, payment, account) } else { [] }
   Paid {
     receipt,
     amount: payment.amount,
@@ -101,15 +103,41 @@ pub fn outcome(state: State, receipt: Str, payment: Payment) -> Paid {
     moved_to: if payment.reversal is some(:moved(move)) { move.new_receipt } else { none },
     code: views.code_if_any(state, account, payment.code),
     days_repaid: payment.days_repaid,
-    resend: if payment.days_repaid > 0 { to_resend(state, payment.account, account) } else { [] },
+    resend: resent.map(number => CodeView(state, account.installed(), number)),
     account: AccountView(state, payment.account, account),
   }
 }
 
-// These may have been texted to a stranger, who paid the wrong account.
-fn to_resend(state: State, id: Str, account: Account) -> List<CodeView> {
-  waiting = views.waiting_codes(state, account.installed())
-  waiting.filter(code => state.is_reversed(id, account.in_house(), code.number))
+// Reversed codes may have been texted to a stranger, who paid the wrong account. A whole window of
+// them puts the later codes out of the kit's reach, so those are sent again too. They're all typed
+// before the payment's own code, so they stop short of it.
+fn to_resend(state: State, payment: Payment, account: Account) -> List<Int> {
+  (id, at, kit) = (payment.account, account.in_house(), account.installed())
+  end = if payment.code is some(own) and own.kit == at { own.number } else { kit.codes.size + 1 }
+  first = kit.settled() + 1
+  var numbers = List<Int>(), in_a_row = 0
+  for number in first..end {
+    invariant every i in 1..numbers.size { numbers[i - 1] < numbers[i] }
+    invariant every earlier in numbers { first <= earlier < number }
+    invariant every earlier in first..number {
+      if state.is_reversed(id, at, earlier) or is_held_up(state, id, account, earlier) {
+        numbers.has(earlier)
+      }
+    }
+
+    invariant 0 <= in_a_row <= min(number - first, window)
+    invariant in_a_row == min(number - first, window)
+      or not state.is_reversed(id, at, number - in_a_row - 1)
+    invariant if is_held_up(state, id, account, number) { in_a_row == window }
+
+    if in_a_row < window {
+      in_a_row = if state.is_reversed(id, at, number) { in_a_row + 1 } else { 0 }
+    }
+
+    if in_a_row > 0 { numbers.push(number) }
+  }
+
+  numbers
 }
 
 pub spec fn Paid.shows(self, state: State, payment: Payment) -> Bool {

@@ -1103,6 +1103,41 @@ test "behind four reversed codes, only those are resent, and never one after the
   })
 }
 
+test "a real payment isn't taken for a repeat of a move that has its receipt" {
+  with_seven_accounts(() => {
+    _ = pay("D1", 350, "A5")
+    expect move("D1", "A6", "D2").status() == 201
+    expect refusal(pay("D2", 350, "A6")) == "409 receipt_reused" and books_of("A6")[0] == 350
+    for reply in [look_up("D2"), move("D1", "A6", "D2"), pay("D1", 350, "A5")] {
+      expect reply.status() == 200
+    }
+
+    expect reverse("D2").status() == 201
+    for (amount, id) in [(350, "A6"), (351, "A6"), (350, "A5"), (350, "A9")] {
+      expect refusal(pay("D2", amount, id)) == "409 receipt_reused"
+    }
+  })
+}
+
+// What the last release that took a move's receipt for a repeat saved, once D1 had paid 350 to A5
+// and was moved to A6 as D2. The zeros at the end of its journal are left out.
+const moved_state_0: [u8] = embed "before_refusing_moved/state.0"
+const moved_state_1: [u8] = embed "before_refusing_moved/state.1"
+const moved_state_end: [u8] = embed "before_refusing_moved/state.end"
+
+test "a real payment isn't taken for a repeat of a move that an earlier release saved" {
+  files: [(Str, [u8]); 3] = [
+    ("data/state.0", moved_state_0),
+    ("data/state.1", moved_state_1),
+    ("data/state.end", moved_state_end),
+  ]
+
+  with_server_on(files, () => {
+    expect look_up("D2").status() == 200 and pay("D1", 350, "A5").status() == 200
+    expect refusal(pay("D2", 350, "A6")) == "409 receipt_reused"
+  })
+}
+
 // Sends this the same way each time, as a client does that retries.
 fn post_with_key(path: Str, body: Str) -> Reply {
   office().with_header("idempotency-key", "key{path.replace("/", "-")}").post(path, body)

@@ -1,0 +1,2 @@
+
+2782441134 2920 11 2 2165

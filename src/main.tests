@@ -695,7 +695,7 @@ test "a moved payment can be moved back or reversed, and the first move still re
   with_accounts(() => {
     _ = pay("R1", 350)
     expect move("R1", "A2", "R2").json_at("moved") == look_up("R2").body
-    expect pay("R2", 350, "A2").status() == 200
+    expect refusal(pay("R2", 350, "A2")) == "409 receipt_reused"
     back = move("R2", "A1", "R3")
     expect back.int_at("moved.days_repaid") == 7 and numbers(back, "moved.resend") == [1]
     expect books_of("A1") == [350, 7, 0, 7] and books_of("A2") == [0, 0, 7, 7]
@@ -1135,6 +1135,66 @@ test "a real payment isn't taken for a repeat of a move that an earlier release 
   with_server_on(files, () => {
     expect look_up("D2").status() == 200 and pay("D1", 350, "A5").status() == 200
     expect refusal(pay("D2", 350, "A6")) == "409 receipt_reused"
+  })
+}
+
+// There are few of each, so that mobile money and the office often pick the same ones.
+type FewReceipts = Int where 1 <= it <= 6
+type FewAccounts = Int where 1 <= it <= 2
+type FewShillings = Int where 50 <= it <= 51
+
+data Report { receipt: FewReceipts, account: FewAccounts, amount: FewShillings }
+
+type Bookkeeping =
+  | reports(Report)
+  | moves(payment: Pick, new_receipt: FewReceipts)
+  | takes_back(payment: Pick)
+  | restarts
+
+// `saved` has the reported payments and the ones that moves made.
+type Receipts { reported: List<Report> = [], saved: List<Report> = [] }
+
+fn Receipts.report(edit self, sent: Report) {
+  id = "A{sent.account}"
+  had = books_of(id)[0]
+  reply = pay("R{sent.receipt}", sent.amount, id)
+  if not @saved.any(payment => payment.receipt == sent.receipt) {
+    expect reply.status() == 201 and books_of(id)[0] == had + sent.amount
+    @reported.push(sent)
+    @saved.push(sent)
+    return
+  }
+
+  expect books_of(id)[0] == had and (reply.status() == 200) == @reported.has(sent)
+  if not @reported.has(sent) { expect refusal(reply) == "409 receipt_reused" }
+}
+
+fn Receipts.live_through(edit self, step: Bookkeeping) {
+  match step {
+    :reports(sent) => @report(sent)
+    :moves(pick, receipt) => {
+      from = @saved[pick % @saved.size]
+      made = Report { receipt, account: 3 - from.account, amount: from.amount }
+      reply = move("R{from.receipt}", "A{made.account}", "R{receipt}")
+      if reply.status() == 201 { @saved.push(made) }
+    }
+    :takes_back(pick) => { _ = reverse("R{@saved[pick % @saved.size].receipt}") }
+    :restarts => start([])
+  }
+}
+
+test "however receipts collide, a payment is credited, refused or a repeat of its own report" (
+  steps: List<Bookkeeping>,
+) {
+  set_time_limit(120s)
+  with_accounts(() => {
+    var receipts = Receipts {}
+    for account in 1..=2 {
+      receipts.report(Report { receipt: 2 + account, account, amount: 50 })
+    }
+
+    for step in steps { receipts.live_through(step) }
+    for payment in copy receipts.saved { receipts.report(payment) }
   })
 }
 

@@ -39,10 +39,14 @@ fn pay(caller: Staff<Text>, request: Request, new: NewPayment) -> Response {
 }
 
 pub fn take_payment(edit state: State, new: NewPayment) -> Paid {
-  // A receipt counts once. A new one is accepted for any account, and credited in full.
+  // A receipt counts once, and is only a repeat if that same payment was reported before. A new one
+  // is accepted for any account, and credited in full.
   claim if (old state).payments.row(new.receipt) is some(earlier) {
     identical(state, old state)
-      and succeeds == (earlier.account == new.account and earlier.amount == new.amount)
+      and succeeds
+        == (was_reported(old state, new.receipt)
+          and earlier.account == new.account
+          and earlier.amount == new.amount)
   } else {
     succeeds == (old state).accounts.has(new.account)
   }
@@ -138,6 +142,13 @@ fn to_resend(state: State, payment: Payment, account: Account) -> List<Int> {
   }
 
   numbers
+}
+
+// A saved payment was either reported, or made by moving another.
+spec fn was_reported(state: State, receipt: Str) -> Bool {
+  state.payments.has(receipt) and every other: Text {
+    if state.payments.row(other)?.reversal is some(:moved(move)) { move.new_receipt != receipt }
+  }
 }
 
 pub spec fn Paid.shows(self, state: State, payment: Payment) -> Bool {

@@ -76,7 +76,10 @@ codes, so `resend` also has every waiting code after them. It always stops befor
 code, if that's on the kit in the house.
 
 A reversal answers with the payment's reply, which has `reversed` and, for a move, `moved_to`. A move
-adds the new payment's reply as `moved`. That's an ordinary payment, which can be reversed in turn.
+adds the new payment's reply as `moved`. That's an ordinary payment, which can be looked up and
+reversed in turn. But it was never reported, so `POST /payments` with its receipt gets 409
+`receipt_reused`, whatever the account and amount, and even once it's reversed. So give a move a new
+receipt that mobile money can't issue, such as `R1-M` if its own never have a hyphen.
 
 ## The kit
 
@@ -173,8 +176,10 @@ that no kit is on two accounts.
 
 **Proved of a route's work and its reply,** leaving out the few lines that pass the request in, the
 JSON and the log:
-- A repeated receipt changes nothing, even if it's reversed. A payment's reply shows its saved amount,
-  days repaid and code, and whether it's reversed. The code has its digits exactly while it's waiting.
+- A repeated receipt changes nothing, even if it's reversed. It's answered as a repeat exactly if it
+  has the same account and amount, and no move made it.
+- A payment's reply shows its saved amount, days repaid and code, and whether it's reversed. The code
+  has its digits exactly while it's waiting.
 - An account is shown with the `unlock` and `before_unlock` that the household's proof types. They
   have their digits exactly while they're waiting.
 - A payment's `resend` has only codes that are waiting on the kit in the house, in order and with their

@@ -50,20 +50,29 @@ AccountIndexes is store.Indexes<Text, Account> {
   }
 }
 
-// The code that a reversed payment bought, by its account, its kit's index and its number.
-pub data PaymentIndexes { reversed_code: store.Index<(Text, Int, Int)> }
+pub data PaymentIndexes {
+  // The code that a reversed payment bought, by its account, its kit's index and its number.
+  reversed_code: store.Index<(Text, Int, Int)>,
+  moved_to: store.Index<Text>,  // The new receipt of a payment that was moved.
+}
 
 PaymentIndexes is store.Indexes<Text, Payment> {
   fn add_keys(edit self, _receipt: Text, payment: Payment) {
     if payment.reversal is not none and payment.code is some(code) {
       @reversed_code.add((payment.account, code.kit, code.number))
     }
+
+    if payment.reversal is some(:moved(move)) { @moved_to.add(move.new_receipt) }
   }
 }
 
 // Whether a payment that has since been reversed bought this code.
 pub fn State.is_reversed(self, account: Str, kit: Int, number: Int) -> Bool {
   @payments.count_by(it => it.reversed_code, (account, kit, number)) > 0
+}
+
+pub fn State.is_from_move(self, receipt: Str) -> Bool {
+  @payments.count_by(it => it.moved_to, receipt) > 0
 }
 
 // The account that has or had this kit, with its id.

@@ -60,7 +60,8 @@ pub fn take_payment(edit state: State, new: NewPayment) -> Paid {
   }
 
   if state.payments.get(new.receipt) is some(earlier) {
-    if earlier.account != new.account or earlier.amount != new.amount {
+    is_same = earlier.account == new.account and earlier.amount == new.amount
+    if not is_same or state.is_from_move(new.receipt) {
       fail error.conflict("That receipt was for another payment.", code: "receipt_reused")
     }
 

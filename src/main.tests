@@ -4,7 +4,10 @@ import json
 import tasks
 import server/access_test { Customer }
 import server/request_search
-import server/scenarios { Reply, TestClient, anonymous, as_user, checkpoint, kill, start, wait }
+import server/scenarios {
+  Reply, TestClient, anonymous, as_user, checkpoint, kill, read_file_bytes, start, start_command,
+  wait,
+}
 import server/two_worlds
 import ./hardware { Hardware, secret_of }
 
@@ -86,6 +89,40 @@ test "the office's routes refuse agents and strangers" {
       expect signed_in("mallory").post(path, `{}`).status() == 401
     }
   })
+}
+
+// Starts the server on an empty disk, and returns whether it runs. If it doesn't, it has to say
+// why, show no token and leave no data.
+fn starts_with_tokens(office_tokens: Str, agent_tokens: Str) -> Bool {
+  var is_running = false
+  settings = ["OFFICE_TOKENS={office_tokens}", "AGENT_TOKENS={agent_tokens}", "PORT=8090"]
+  scenarios.run(main, autostart: false, settings: settings.map(setting => setting[..]), () => {
+    server = start_command("")
+    exit_code = server.wait_for_exit(5s)
+    is_running = exit_code is none
+    expect (read_file_bytes("data/state.0") is not none) == is_running
+    expect not (server.stdout() + server.stderr()).contains("0123456789abcdef")
+    if is_running {
+      expect anonymous().get("/healthz").status() == 200
+      server.signal(:kill)
+    } else {
+      expect exit_code == 2
+      expect server.stderr().contains("OFFICE_TOKENS") and server.stderr().contains("AGENT_TOKENS")
+    }
+  })
+
+  is_running
+}
+
+test "the server won't start if an agent has a clerk's token or name" {
+  (agents, starts) = each(
+    ("amos:olive-0123456789abcdef", false),
+    ("olive:amos-0123456789abcdef", false),
+    ("amos:amos-0123456789abcdef", true),
+    (`{}`, true),
+  )
+
+  expect starts_with_tokens("olive:olive-0123456789abcdef", agents) == starts
 }
 
 // Opens an account for thirty days at 50 shillings.

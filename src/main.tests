@@ -125,6 +125,33 @@ test "the server won't start if an agent has a clerk's token or name" {
   expect starts_with_tokens("olive:olive-0123456789abcdef", agents) == starts
 }
 
+type Person = ann | bob | cal | dee
+
+// One of the two settings. Each entry is a name, and whose token it's given.
+data TokenList { entries: List<(Person, Person)>, is_json: Bool }
+
+// A setting can't have a token twice, so this keeps the last name for each.
+fn TokenList.names_by_token(self) -> Map<Text, Text> {
+  Map.of(@entries.first_items(3), ((name, token)) => ("{token}-0123456789abcdef", "{name}"))
+}
+
+fn TokenList.setting(self) -> Text {
+  names = @names_by_token()
+  if @is_json or names.is_empty() { return json.encode(names) }
+  names.map((token, name) => "{name}:{token}").join(",")
+}
+
+test "however the tokens are listed, the server starts only if no agent shares with a clerk" (
+  clerks: TokenList,
+  agents: TokenList,
+) {
+  set_time_limit(120s)
+  taken = clerks.names_by_token()
+  is_shared =
+    agents.names_by_token().any((token, name) => taken.has(token) or taken.values().has(name))
+  expect starts_with_tokens(clerks.setting(), agents.setting()) == not is_shared
+}
+
 // Opens an account for thirty days at 50 shillings.
 fn open(id: Str, serial: Str) -> Reply {
   body = json.object().put("id", id).put("kit", serial).put("daily_price", 50).put("days", 30)

@@ -32,6 +32,7 @@
 16. When five reversed codes in a row are waiting, typing my repayment's `resend` and then my new code
     skips none of my codes after them.
 17. A reported payment is only answered as a repeat if it was reported before.
+18. No agent has a clerk's token or name.
 
 ## Other rules
 - Amounts are whole shillings, up to 100,000,000, and a plan has at most 3,650 days.

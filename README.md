@@ -9,8 +9,9 @@ It returns the codes, and leaves texting them to its caller.
     stet build
     OFFICE_TOKENS=olive:[REDACTED] AGENT_TOKENS=amos:[REDACTED] tmp/main
 
-Each setting is a comma-separated list of `name:token`. Use long random tokens of your own. It
-listens on `HOST`:`PORT` (127.0.0.1:8080), and saves in `DATA` (data/), which holds the kits' secrets.
+Each setting is a comma-separated list of `name:token`, or `{}` for nobody. Use long random tokens of
+your own. If a token or a name is in both, the service exits with an error before it touches its data.
+It listens on `HOST`:`PORT` (127.0.0.1:8080), and saves in `DATA` (data/), which holds the kits' secrets.
 
     office() { curl -H 'authorization: Bearer [REDACTED]' "127.0.0.1:8080$1" --json "$2"; }
     office /kits '{"serial":"SK-1","secret":"000102030405060708090a0b0c0d0e0f"}'
@@ -216,7 +217,8 @@ of trillions of codes).
   them on.
 - That `before_unlock` and `resend` have no more codes than they need, finding which codes are reversed,
   and what a kit does when `resend` is typed into it.
-- Which tokens sign in, which count as the office's, and how many wrong check digits each caller gets.
+- Which tokens sign in, which count as the office's, that no token or name is in both settings, and how
+  many wrong check digits each caller gets.
 - Finding a kit by its serial, saving a sale as it was asked for, and which refusal a request gets.
 - Idempotency keys, races, crashes, data from earlier releases, and the largest plan.
 

@@ -1262,6 +1262,22 @@ test "however receipts collide, a payment is credited, refused or a repeat of it
   })
 }
 
+test "a repayment that's reversed no longer hands out the code that it repaid" {
+  with_seven_accounts(() => {
+    expect pay("Z1", 1450, "A7").text_at("code.digits").starts_with("0001 0029 ")
+    _ = reverse("Z1")
+    repaid = pay("R6", 50, "A7")
+    expect repaid.int_at("days_repaid") == 1 and numbers(repaid, "resend") == [1]
+
+    reversed = reverse("R6")
+    expect reversed.status() == 201 and reversed.int_at("days_repaid") == 1
+    expect numbers(reversed, "resend") == [] and reversed.int_at("account.days_advanced") == 29
+    for again in [look_up("R6"), reverse("R6"), pay("R6", 50, "A7")] {
+      expect again.status() == 200 and again.body == reversed.body
+    }
+  })
+}
+
 // Sends this the same way each time, as a client does that retries.
 fn post_with_key(path: Str, body: Str) -> Reply {
   office().with_header("idempotency-key", "key{path.replace("/", "-")}").post(path, body)

@@ -1496,7 +1496,7 @@ fn Household.fifth_in_a_row(self) -> Int? {
 }
 
 fn Household.check_resend(self, sent: Sent, reply: Reply) {
-  var expected = if sent.days_repaid > 0 { @reversed_codes() } else { [] }
+  var expected = if sent.days_repaid > 0 and not sent.is_reversed { @reversed_codes() } else { [] }
   if not expected.is_empty() and @fifth_in_a_row() is some(fifth) {
     issued = reply.int_at("account.kits.{@in_house}.codes_issued")
     for number in fifth + 1..=issued { expected.push_unique(number) }
@@ -1519,6 +1519,7 @@ fn Household.lose_payment(edit self, index: Int) {
     @paid -= sent.amount
     @advanced += had - @days_bought()
     @payments[index].is_reversed = true
+    @check_resend(@payments[index], reply)
   }
 }
 

@@ -97,7 +97,7 @@ pub fn show_payment(state: State, receipt: Str) -> Paid {
 
 pub fn outcome(state: State, receipt: Str, payment: Payment) -> Paid {
   claim result.resends_in_order(state, payment)
-  claim result.resends_enough(state, payment)
+  claim result.resends_when_repaid(state, payment)
 
   account = state.accounts.get(payment.account) else panic("an account is never removed")
   resent = if payment.days_repaid > 0 { to_resend(state, payment, account) } else { [] }
@@ -158,7 +158,7 @@ pub spec fn Paid.shows(self, state: State, payment: Payment) -> Bool {
     and @days_repaid == payment.days_repaid
     and @shows_code_of(state, payment)
     and @resends_in_order(state, payment)
-    and @resends_enough(state, payment)
+    and @resends_when_repaid(state, payment)
 }
 
 spec fn Paid.shows_code_of(self, state: State, payment: Payment) -> Bool {
@@ -180,11 +180,12 @@ spec fn Paid.resends_in_order(self, state: State, payment: Payment) -> Bool {
     }
 }
 
-// A repayment resends each reversed code. Five in a row may have kept the kit from taking any later
-// one, so it leaves out none of those either.
-spec fn Paid.resends_enough(self, state: State, payment: Payment) -> Bool {
+// Only money that has repaid days, and is still there, gets anything resent. That's each reversed
+// code, and any that five of those in a row may have kept the kit from taking.
+spec fn Paid.resends_when_repaid(self, state: State, payment: Payment) -> Bool {
+  if payment.days_repaid == 0 or payment.reversal is not none { return @resend.is_empty() }
   account = state.accounts.row(payment.account) else return false
-  payment.days_repaid == 0 or every number in 1..=account.installed().codes.size {
+  every number in 1..=account.installed().codes.size {
     is_needed = state.is_reversed(payment.account, account.in_house(), number)
       or is_held_up(state, payment.account, account, number)
     if is_needed and may_type_first(payment, account, number) {

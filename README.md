@@ -74,7 +74,8 @@ If a payment repaid any days, text the household its `resend` codes, in order, b
 the codes of reversed payments that are still waiting on the kit in the house, and may have gone to a
 stranger. If five of those are numbered in a row, the kit may have refused the household's own later
 codes, so `resend` also has every waiting code after them. It always stops before the payment's own
-code, if that's on the kit in the house.
+code, if that's on the kit in the house. A reversed payment keeps its `days_repaid`, but its `resend`
+is empty.
 
 A reversal answers with the payment's reply, which has `reversed` and, for a move, `moved_to`. A move
 adds the new payment's reply as `moved`. That's an ordinary payment, which can be looked up and
@@ -184,8 +185,8 @@ JSON and the log:
 - An account is shown with the `unlock` and `before_unlock` that the household's proof types. They
   have their digits exactly while they're waiting.
 - A payment's `resend` has only codes that are waiting on the kit in the house, in order and with their
-  digits, and stops before its own. If it repaid days, then up to there it has every reversed code
-  that's waiting, and every code after five of those in a row.
+  digits, and stops before its own. It's empty if the payment is reversed or repaid nothing. Otherwise,
+  up to there, it has every reversed code that's waiting, and every code after five of those in a row.
 - A reversal is accepted exactly if none of its 404s or 409s applies, and is saved as it was asked
   for. One that's refused or repeated changes nothing.
 - An account can swap to any registered kit that nobody has had, or to one of its own that's neither

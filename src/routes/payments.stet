@@ -100,7 +100,8 @@ pub fn outcome(state: State, receipt: Str, payment: Payment) -> Paid {
   claim result.resends_when_repaid(state, payment)
 
   account = state.accounts.get(payment.account) else panic("an account is never removed")
-  resent = if payment.days_repaid > 0 { to_resend(state, payment, account) } else { [] }
+  repays = payment.days_repaid > 0 and payment.reversal is none
+  resent = if repays { to_resend(state, payment, account) } else { [] }
   Paid {
     receipt,
     amount: payment.amount,

@@ -2,7 +2,8 @@
 """Takes the built server through the longest plan, paid a day at a time and read only at the end.
 
 Then it does that for a second account, moves all of its payments away, and moves one back.
-Each account's kit is swapped out and put back along the way.
+Each account's kit is swapped out and put back along the way. A third account has five reversed codes
+ahead of all its own, and pays off without having typed any.
 """
 import hmac
 import http.client
@@ -124,6 +125,21 @@ try:
     assert third.enter(codes[4])
     outcome = call("/kits/SK-3/readings", third.reading())
     assert outcome["days_cancelled"] == 4 and outcome["account"]["days_advanced"] == DAYS - 6
+
+    fourth = Kit("SK-5")
+    call("/accounts", {"id": "A3", "kit": "SK-5", "daily_price": 10**8, "days": DAYS})
+    codes = [pay_for_day(day, "A3") for day in range(1, DAYS)]
+    for day in range(1, 6):
+        move(f"A3-{day}", "A1", is_timed=False)
+    for day in range(1, 7):
+        paid = call("/payments", {"receipt": f"AGAIN-{day}", "account": "A3", "amount": 10**8})
+    assert [code["digits"] for code in call("/payments/AGAIN-1")["resend"][:-1]] == codes
+
+    assert call("/accounts/A3") == paid["account"]
+    steps = [code["digits"] for code in paid["account"]["before_unlock"]]
+    assert steps == codes[4::5] and not fourth.enter(paid["code"]["digits"])
+    assert all(fourth.enter(digits) for digits in steps + [paid["code"]["digits"]])
+    assert fourth.is_unlocked
 finally:
     server.kill()
     server.wait()

@@ -1,10 +1,10 @@
 # Notes
 
 ## Open questions
-- **Should a retired kit ever go back in the house?** The ticket lets a swap take any kit that the
-  account had earlier. But a retired kit's unused days have been replaced while it could still accept
-  their codes, so putting it back would break rules 3 and 7. That swap still gets 409 `kit_taken`, and
-  the office shouldn't retire a kit that it expects back from the workshop.
+- **Should a payment that repays nothing also resend codes that five reversed ones held up?** The
+  ticket asks that no new code skip them, but its case 3 gives such a payment an empty `resend`, so
+  rule 16 only covers repayments. A household that typed just part of its repayment's `resend` can
+  still skip the rest with a later code, and then needs a reading, as after any lost text.
 
 ## Rules that must always hold
 1. Every whole day that I pay for repays an advanced day or gets me a code. A payment counts once,
@@ -55,9 +55,9 @@
 - A swap may put back a kit that the account had earlier and hasn't retired, any number of times. It
   carries on with its own codes and numbers. `kits` lists it once, where it was first installed.
 - A kit that's put back in a paid-off house gets an unlock as its next code, unless it already has one.
-- A swap to the kit in the house gets 409 `kit_taken`, as does a swap or a sale with a kit that another
-  account has or had. A secret that another kit has is refused too. So hardware that's refurbished for
-  another household needs a new serial and a new secret.
+- A swap to the kit in the house or to a retired one gets 409 `kit_taken`, as does a swap or a sale with
+  a kit that another account has or had. A secret that another kit has is refused too. So hardware
+  that's refurbished for another household needs a new serial and a new secret.
 - A reading that's older than the last one is refused, and the same one again changes nothing.
 - Each caller may send 100 wrong check digits, in readings and retirements together, and gets one
   try back each minute. With none left, even a true reading gets 429 `too_many`, with a `retry-after`.

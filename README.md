@@ -96,11 +96,20 @@ big-endian, modulo 10^8.
 - An unlock is for good. So a reversal gets 409 `unlock_issued` if the account is paid in full and
   would no longer be, even if it was a stranger's payment that paid it off.
 - A household whose kit has already passed a resent code needs a reading to get those days.
+- A reversed code is listed whole before it's repaid, in `to_type` and in the `resend` of a payment that
+  repays only part of it. So 50 shillings can get a household a 29-day code.
+- A reversed code's replacement isn't resent. If a stranger's code was skipped and replaced before their
+  payment was reversed, I only get the days that I repay from a reading or the kit's list of codes.
+- No reply or stored row says who reversed a payment, or when. The log has the clerk and the time, but
+  not the receipt. Swaps and retirements are the same.
+- A mistyped sale or secret can't be corrected, even before any payment. A kit with the wrong secret has
+  to be registered again under a made-up serial, and swapped to.
 - A payment that repaid nothing has an empty `resend`, even if a stranger got one of the household's
   codes. At 50 a day, I pay 30, a stranger's 30 buys code 1, I pay 30 more, and theirs is reversed.
   I've still paid for that day, so nothing is advanced or repaid, and I only get the code from a
   reading or the kit's list of codes.
 - The format above is this service's own. Real kits have to match it, or src/keypad.stet has to change.
+- A kit's code numbers go on past 9999, with five digits, which isn't that format.
 - A stolen kit's days wait for good, since it's never handed back. Until a swapped-out kit is retired,
   agents still see its waiting codes, even its unlock.
 - Days count as used once a kit accepts them, so light that's left on a broken kit isn't carried over.
@@ -118,8 +127,11 @@ big-endian, modulo 10^8.
   refuses the new ones, and its true display may be refused. Sending the lost payments and reversals
   again, in order and before any new ones, gives the same codes only if no replacement, cancelled day
   or swap was lost with them. Otherwise the kit has to be swapped.
+- Damaged or replaced data can lose payments in the same way. After a kill, the service starts on a
+  journal that was cut short, and it doesn't notice if its folder is replaced while it runs.
 - At one wrong guess a minute, a year of guessing at check digits has about one chance in 200 of
-  passing an invented reading, which would get a household free days.
+  passing an invented reading, which would get a household free days. That's for each caller, and their
+  100 guesses start afresh on a restart.
 
 ## What's checked, and how
 

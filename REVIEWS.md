@@ -1,5 +1,8 @@
 # Reviews
 
+The owner has settled questions 1 to 17 below. Those numbered 7, 12, 14 and 15 led to fixes, as did the
+reversed payment's `resend` in 13. All else stands, and is in README.md's known limits.
+
 ## 2027-01-09, of 7df8efc
 
 **No bug found.** The questions for the owner are below.

@@ -11,7 +11,8 @@ It returns the codes, and leaves texting them to its caller.
 
 Each setting is a comma-separated list of `name:token`, or `{}` for nobody. Use long random tokens of
 your own. If a token or a name is in both, the service exits with an error before it touches its data.
-It listens on `HOST`:`PORT` (127.0.0.1:8080), and saves in `DATA` (data/), which holds the kits' secrets.
+It listens on `HOST`:`PORT` (127.0.0.1:8080), and saves in `DATA` (data/), which holds the kits'
+secrets.
 
     office() { curl -H 'authorization: Bearer [REDACTED]' "127.0.0.1:8080$1" --json "$2"; }
     office /kits '{"serial":"SK-1","secret":"000102030405060708090a0b0c0d0e0f"}'
@@ -100,8 +101,8 @@ big-endian, modulo 10^8.
   repays only part of it. So 50 shillings can get a household a 29-day code.
 - A reversed code's replacement isn't resent. If a stranger's code was skipped and replaced before their
   payment was reversed, I only get the days that I repay from a reading or the kit's list of codes.
-- No reply or stored row says who reversed a payment, or when. The log has the clerk and the time, but
-  not the receipt. Swaps and retirements are the same.
+- There's no record of who reversed what. The log has the clerk and the time but not the receipt, and no
+  reply names the clerk. Swaps and retirements are the same.
 - A mistyped sale or secret can't be corrected, even before any payment. A kit with the wrong secret has
   to be registered again under a made-up serial, and swapped to.
 - A payment that repaid nothing has an empty `resend`, even if a stranger got one of the household's

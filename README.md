@@ -109,6 +109,9 @@ big-endian, modulo 10^8.
   codes. At 50 a day, I pay 30, a stranger's 30 buys code 1, I pay 30 more, and theirs is reversed.
   I've still paid for that day, so nothing is advanced or repaid, and I only get the code from a
   reading or the kit's list of codes.
+- A payment that repays nothing resends nothing, even behind five reversed codes. A household that
+  typed only part of its repayment's `resend` can skip the rest with a later code, and then needs a
+  reading to get those days.
 - The format above is this service's own. Real kits have to match it, or src/keypad.stet has to change.
 - A kit's code numbers go on past 9999, with five digits, which isn't that format.
 - A stolen kit's days wait for good, since it's never handed back. Until a swapped-out kit is retired,

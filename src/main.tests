@@ -5,15 +5,19 @@ import tasks
 import server/access_test { Customer }
 import server/request_search
 import server/scenarios {
-  Reply, TestClient, anonymous, as_user, checkpoint, kill, read_file_bytes, start, start_command,
-  wait,
+  Reply, anonymous, checkpoint, kill, read_file_bytes, start, start_command, wait,
 }
 import server/two_worlds
 import ./hardware { Hardware, secret_of }
+import ./scenes/steps {
+  agent, books, books_of, buy, buy_days, digits_in, installed, kit_that_skipped_a_week, look_up,
+  misread, move, numbers, office, open, pay, refusal, register, register_with, report, retire,
+  retire_dead, reverse, shown, signed_in, swap_to, with_account, with_accounts, with_seven_accounts,
+}
 
 with scenarios
 
-fn with_server(scene: fn()) { with_server_on([], scene) }
+pub fn with_server(scene: fn()) { with_server_on([], scene) }
 
 fn with_server_on(files: [(Str, [u8])], scene: fn()) {
   tokens = [
@@ -23,22 +27,6 @@ fn with_server_on(files: [(Str, [u8])], scene: fn()) {
 
   scenarios.run(main, settings: tokens, files: files, scene)
 }
-
-fn signed_in(name: Str) -> TestClient {
-  as_user(name).with_header("authorization", "Bearer {name}-0123456789abcdef")
-}
-
-fn office() -> TestClient { signed_in("olive") }
-fn agent() -> TestClient { signed_in("amos") }
-
-// Returns a refusal's status and code, such as "409 serial_taken".
-fn refusal(reply: Reply) -> Text { "{reply.status()} {reply.text_at("error")}" }
-
-fn register_with(serial: Str, secret: Str) -> Reply {
-  office().post("/kits", json.object().put("serial", serial).put("secret", secret).finish())
-}
-
-fn register(serial: Str) -> Reply { register_with(serial, codec.hex(secret_of(serial))) }
 
 test "a kit is registered once, even across a crash" {
   with_server(() => {
@@ -152,21 +140,6 @@ test "however the tokens are listed, the server starts only if no agent shares w
   expect starts_with_tokens(clerks.setting(), agents.setting()) == not is_shared
 }
 
-// Opens an account for thirty days at 50 shillings.
-fn open(id: Str, serial: Str) -> Reply {
-  body = json.object().put("id", id).put("kit", serial).put("daily_price", 50).put("days", 30)
-  office().post("/accounts", body.finish())
-}
-
-// Runs a scene in which account A1 has kit SK-1, and SK-2 is in stock.
-fn with_account(scene: fn()) {
-  with_server(() => {
-    for serial in ["SK-1", "SK-2"] { expect register(serial).status() == 201 }
-    expect open("A1", "SK-1").status() == 201
-    scene()
-  })
-}
-
 test "an account needs a new id, and a registered kit that nobody has had" {
   with_account(() => {
     expect refusal(open("A1", "SK-2")) == "409 id_taken"
@@ -186,13 +159,6 @@ test "strangers can't read anything" {
   })
 }
 
-fn pay(receipt: Str, amount: Int, account: Str = "A1") -> Reply {
-  body = json.object().put("receipt", receipt).put("account", account).put("amount", amount)
-  office().post("/payments", body.finish())
-}
-
-fn shown(path: Str) -> Int { agent().get("/accounts/A1").int_at(path) }
-
 test "a payment that's reported again gets the same code, even days later" {
   with_account(() => {
     first = pay("R1", 350)
@@ -202,8 +168,6 @@ test "a payment that's reported again gets the same code, even days later" {
     expect again.status() == 200 and again.body == first.body
   })
 }
-
-fn look_up(receipt: Str) -> Reply { agent().get("/payments/{receipt}") }
 
 test "a payment can be looked up by its receipt, as things stand" {
   with_account(() => {
@@ -271,22 +235,6 @@ test "whatever fails, a code that was sent is kept, and a retry doesn't pay twic
   })
 }
 
-// Makes these payments, and returns the digits of their codes.
-fn buy(amounts: [Int]) -> List<Text> {
-  var digits = List<Text>()
-  for i, amount in amounts { digits.push(pay("B{i}", amount).text_at("code.digits")) }
-  digits
-}
-
-fn report(kit: Hardware) -> Reply { agent().post("/kits/{kit.serial}/readings", kit.reading()) }
-
-// Buys codes for 7, 3 and 5 days, and returns a kit that has had only the second.
-fn kit_that_skipped_a_week() -> Hardware {
-  var kit = Hardware { serial: "SK-1" }
-  expect kit.enter(buy([350, 150, 250])[1])
-  kit
-}
-
 test "a reading finds the skipped code, and the household gets every day" {
   with_account(() => {
     var kit = kit_that_skipped_a_week()
@@ -328,9 +276,6 @@ test "a reading that's miscopied, impossible, old or a stranger's replaces nothi
     expect shown("days.replaced") == 0
   })
 }
-
-// This display's reading, with the wrong check digits.
-fn misread(kit: Hardware) -> Text { kit.reading().replace(kit.check_digits(), "00000000") }
 
 test "an agent can't get free days by trying check digits until some pass" {
   with_account(() => {
@@ -457,12 +402,6 @@ test "whatever fails, a reading that's sent again replaces the days once" {
   })
 }
 
-fn swap_to(serial: Str, account: Str = "A1") -> Reply {
-  office().post("/accounts/{account}/swaps", json.object().put("kit", serial).finish())
-}
-
-fn installed() -> Text { agent().get("/accounts/A1").text_at("installed") }
-
 test "wherever an account is shown, it names the kit in the house" {
   with_account(() => {
     expect installed() == "SK-1" and pay("R1", 350).text_at("account.installed") == "SK-1"
@@ -539,14 +478,6 @@ test "when the last payment races a swap, the new kit gets the unlock" {
 
     expect agent().get("/accounts/A1").text_at("unlock.kit") == "SK-2"
   })
-}
-
-fn retire(kit: Hardware) -> Reply {
-  office().post("/kits/{kit.serial}/retirement", "\{\"reading\":{kit.reading()}}")
-}
-
-fn retire_dead(serial: Str, unused_days: Int) -> Reply {
-  office().post("/kits/{serial}/retirement", json.object().put("unused_days", unused_days).finish())
 }
 
 test "retiring the old kit moves the days that it never got to the new one, once" {
@@ -660,15 +591,6 @@ test "a repeated receipt names the same code once it's settled, but has no digit
   })
 }
 
-fn reverse(receipt: Str) -> Reply { office().post("/payments/{receipt}/reversal", `{}`) }
-
-// What the account in a reply has paid, and its days that are bought, advanced and waiting.
-fn books(reply: Reply, at: Str = "account.") -> List<Int> {
-  ["shillings.paid", "days_bought", "days_advanced", "days.waiting"].map(
-    path => reply.int_at(at + path)
-  )
-}
-
 test "a reversed payment keeps its code, and is never credited or reversed again" {
   with_account(() => {
     expect reverse("R1").status() == 404
@@ -683,11 +605,6 @@ test "a reversed payment keeps its code, and is never credited or reversed again
 
     expect refusal(pay("R1", 351)) == "409 receipt_reused"
   })
-}
-
-// The numbers of the codes in one of a reply's lists.
-fn numbers(reply: Reply, list: Str) -> List<Int> {
-  List.filled_by(reply.int_at("{list}.size"), i => reply.int_at("{list}.{i}.number"))
 }
 
 test "a repayment resends the reversed codes that are waiting on the kit in the house, in order" {
@@ -738,22 +655,6 @@ test "a household whose kit has passed a resent code gets those days from a read
     expect kit.total_days == 15 and numbers(look_up("R1"), "resend") == []
   })
 }
-
-fn move(receipt: Str, to_account: Str, new_receipt: Str) -> Reply {
-  body = json.object().put("to_account", to_account).put("new_receipt", new_receipt)
-  office().post("/payments/{receipt}/reversal", body.finish())
-}
-
-// Runs a scene in which accounts A1 to A4 have kits SK-1 to SK-4, and SK-5 is in stock.
-fn with_accounts(scene: fn()) {
-  with_server(() => {
-    for n in 1..=5 { expect register("SK-{n}").status() == 201 }
-    for n in 1..=4 { expect open("A{n}", "SK-{n}").status() == 201 }
-    scene()
-  })
-}
-
-fn books_of(id: Str) -> List<Int> { books(agent().get("/accounts/{id}"), at: "") }
 
 test "a moved payment can be moved back or reversed, and the first move still repeats" {
   with_accounts(() => {
@@ -1067,27 +968,6 @@ test "a kit that was swapped out before kits could be put back can be put back" 
     expect back.status() == 201 and back.text_at("installed") == "SK-1"
     expect look_up("R1").text_at("code.digits") == "0001 0007 2877 6916"
   })
-}
-
-// Runs a scene in which accounts A1 to A7 have kits SK-1 to SK-7, and SK-8 is in stock.
-fn with_seven_accounts(scene: fn()) {
-  with_server(() => {
-    for n in 1..=8 { expect register("SK-{n}").status() == 201 }
-    for n in 1..=7 { expect open("A{n}", "SK-{n}").status() == 201 }
-    scene()
-  })
-}
-
-// Buys a kit's first codes for a day each, under receipts such as P1, P2 and P3.
-fn buy_days(prefix: Str, count: Int, account: Str) {
-  for n in 1..=count {
-    expect pay("{prefix}{n}", 50, account).int_at("code.number") == n
-  }
-}
-
-// The digits of the codes in one of a reply's lists.
-fn digits_in(reply: Reply, list: Str) -> List<Text> {
-  List.filled_by(reply.int_at("{list}.size"), i => reply.text_at("{list}.{i}.digits"))
 }
 
 test "a household that lost five texts and then paid off is told what to type before its unlock" {

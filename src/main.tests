@@ -10,9 +10,9 @@ import server/scenarios {
 import server/two_worlds
 import ./hardware { Hardware, secret_of }
 import ./scenes/steps {
-  agent, books, books_of, buy, buy_days, digits_in, installed, kit_that_skipped_a_week, look_up,
-  misread, move, numbers, office, open, pay, refusal, register, register_with, report, retire,
-  retire_dead, reverse, shown, signed_in, swap_to, with_account, with_accounts, with_seven_accounts,
+  agent, books, books_of, buy, digits_in, installed, kit_that_skipped_a_week, look_up, misread,
+  move, numbers, office, open, pay, refusal, register, register_with, report, retire, retire_dead,
+  reverse, shown, signed_in, swap_to, with_accounts,
 }
 
 with scenarios
@@ -141,7 +141,7 @@ test "however the tokens are listed, the server starts only if no agent shares w
 }
 
 test "an account needs a new id, and a registered kit that nobody has had" {
-  with_account(() => {
+  with_accounts(1, () => {
     expect refusal(open("A1", "SK-2")) == "409 id_taken"
     expect refusal(open("A2", "SK-1")) == "409 kit_taken"
     expect refusal(open("A2", "SK-9")) == "422 unknown_kit"
@@ -152,7 +152,7 @@ test "an account needs a new id, and a registered kit that nobody has had" {
 }
 
 test "strangers can't read anything" {
-  with_account(() => {
+  with_accounts(1, () => {
     for path in ["/accounts/A1", "/payments/R1", "/kits/SK-1/codes", "/kits/SK-1/states"] {
       expect anonymous().get(path).status() == 401
     }
@@ -160,7 +160,7 @@ test "strangers can't read anything" {
 }
 
 test "a payment that's reported again gets the same code, even days later" {
-  with_account(() => {
+  with_accounts(1, () => {
     first = pay("R1", 350)
     expect first.status() == 201 and first.int_at("code.days") == 7
     wait(72h)
@@ -170,7 +170,7 @@ test "a payment that's reported again gets the same code, even days later" {
 }
 
 test "a payment can be looked up by its receipt, as things stand" {
-  with_account(() => {
+  with_accounts(1, () => {
     expect look_up("R1").status() == 404
     first = pay("R1", 350)
     expect first.text_at("receipt") == "R1" and first.int_at("amount") == 350
@@ -182,7 +182,7 @@ test "a payment can be looked up by its receipt, as things stand" {
 }
 
 test "a bad payment changes nothing" {
-  with_account(() => {
+  with_accounts(1, () => {
     _ = open("A2", "SK-2")
     _ = pay("R1", 350)
     expect refusal(pay("R1", 351)) == "409 receipt_reused"
@@ -195,7 +195,7 @@ test "a bad payment changes nothing" {
 }
 
 test "the payment that reaches the price gets the unlock, and the excess is shown" {
-  with_account(() => {
+  with_accounts(1, () => {
     expect not pay("R1", 1499).contains(`"unlock"`)
     last = pay("R2", 21)
     expect last.text_at("code.digits").starts_with("0002 9999 ")
@@ -205,7 +205,7 @@ test "the payment that reaches the price gets the unlock, and the excess is show
 }
 
 test "lost codes can be looked up, a page at a time" {
-  with_account(() => {
+  with_accounts(1, () => {
     sent = [1, 2, 3].map(n => pay("R{n}", 50 * n).json_at("code"))
     expect agent().get("/kits/SK-1/codes?limit=2").body
       == "\{\"codes\":[{sent[0]},{sent[1]}],\"next\":3}"
@@ -216,7 +216,7 @@ test "lost codes can be looked up, a page at a time" {
 }
 
 test "payments that arrive together each count once, and get different codes" {
-  with_account(() => {
+  with_accounts(1, () => {
     replies = simulate(only: [], () => tasks.map_index(3, i => pay("R{i % 2}", 100)))
     expect replies.map(reply => reply.status()).sorted() == [200, 201, 201]
     numbers = replies.map(reply => reply.int_at("code.number"))
@@ -226,7 +226,7 @@ test "payments that arrive together each count once, and get different codes" {
 }
 
 test "whatever fails, a code that was sent is kept, and a retry doesn't pay twice" {
-  with_account(() => {
+  with_accounts(1, () => {
     first = simulate(() => pay("R1", 100))
     _ = pay("R2", 50)
     again = pay("R1", 100)
@@ -236,7 +236,7 @@ test "whatever fails, a code that was sent is kept, and a retry doesn't pay twic
 }
 
 test "a reading finds the skipped code, and the household gets every day" {
-  with_account(() => {
+  with_accounts(1, () => {
     var kit = kit_that_skipped_a_week()
     outcome = report(kit)
     expect outcome.text_at("settled.0.status") == "skipped"
@@ -250,7 +250,7 @@ test "a reading finds the skipped code, and the household gets every day" {
 }
 
 test "a reading narrows the states that a kit could be in" {
-  with_account(() => {
+  with_accounts(1, () => {
     kit = kit_that_skipped_a_week()
     before = agent().get("/kits/SK-1/states")
     expect before.int_at("count") == 8
@@ -264,7 +264,7 @@ test "a reading narrows the states that a kit could be in" {
 }
 
 test "a reading that's miscopied, impossible, old or a stranger's replaces nothing" {
-  with_account(() => {
+  with_accounts(1, () => {
     var kit = Hardware { serial: "SK-1" }
     for digits in buy([350, 150]) { expect kit.enter(digits) }
     miscopied = kit.reading().replace(`"total_days":10`, `"total_days":3`)
@@ -278,7 +278,7 @@ test "a reading that's miscopied, impossible, old or a stranger's replaces nothi
 }
 
 test "an agent can't get free days by trying check digits until some pass" {
-  with_account(() => {
+  with_accounts(1, () => {
     var kit = Hardware { serial: "SK-1" }
     for digits in buy([350, 150]) { expect kit.enter(digits) }
     invented = Hardware { ..kit, total_days: 3 }
@@ -320,7 +320,7 @@ test "however they guess, each caller gets 100 wrong answers and then one a minu
   rounds: List<Round>,
 ) {
   set_time_limit(120s)
-  with_account(() => {
+  with_accounts(1, () => {
     expect swap_to("SK-2").status() == 201
 
     // Everyone starts just short of the limit, so that a few rounds cross it.
@@ -343,7 +343,7 @@ test "however they guess, each caller gets 100 wrong answers and then one a minu
 }
 
 test "guesses that arrive together don't get past the limit" {
-  with_account(() => {
+  with_accounts(1, () => {
     guess = misread(Hardware { serial: "SK-1" })
     for _ in 0..98 {
       expect agent().post("/kits/SK-1/readings", guess).status() == 422
@@ -356,7 +356,7 @@ test "guesses that arrive together don't get past the limit" {
 }
 
 test "an agent who's over the limit is told how long to wait, and is then believed" {
-  with_account(() => {
+  with_accounts(1, () => {
     kit = kit_that_skipped_a_week()
     for _ in 0..100 { _ = agent().post("/kits/SK-1/readings", misread(kit)) }
     refused = report(kit)
@@ -367,7 +367,7 @@ test "an agent who's over the limit is told how long to wait, and is then believ
 }
 
 test "a large upload of true readings isn't held up, even if some are old" {
-  with_account(() => {
+  with_accounts(1, () => {
     kit = kit_that_skipped_a_week()
     replies = tasks.map_index(300, _ => report(kit))
     expect replies.all(reply => reply.status() == 200)
@@ -380,7 +380,7 @@ test "a large upload of true readings isn't held up, even if some are old" {
 }
 
 test "two reports of one reading, beside a payment, replace the days once" {
-  with_account(() => {
+  with_accounts(1, () => {
     kit = kit_that_skipped_a_week()
     replies = simulate(only: [], () => tasks.map_index(3, i => if i < 2 {
       report(kit)
@@ -394,7 +394,7 @@ test "two reports of one reading, beside a payment, replace the days once" {
 }
 
 test "whatever fails, a reading that's sent again replaces the days once" {
-  with_account(() => {
+  with_accounts(1, () => {
     kit = kit_that_skipped_a_week()
     _ = simulate(() => report(kit))
     expect report(kit).int_at("to_type.1.days") == 7
@@ -403,7 +403,7 @@ test "whatever fails, a reading that's sent again replaces the days once" {
 }
 
 test "wherever an account is shown, it names the kit in the house" {
-  with_account(() => {
+  with_accounts(1, () => {
     expect installed() == "SK-1" and pay("R1", 350).text_at("account.installed") == "SK-1"
     expect swap_to("SK-2").text_at("installed") == "SK-2" and installed() == "SK-2"
     for reply in [look_up("R1"), report(Hardware { serial: "SK-1" }), reverse("R1")] {
@@ -414,7 +414,7 @@ test "wherever an account is shown, it names the kit in the house" {
 
 test "the new kit is unlocked, whether the last payment is before or after the swap" {
   pays_first = each(true, false)
-  with_account(() => {
+  with_accounts(1, () => {
     if pays_first { _ = pay("R1", 1500) }
     expect swap_to("SK-2").contains(`"unlock"`) == pays_first
     if not pays_first { _ = pay("R1", 1500) }
@@ -426,7 +426,7 @@ test "the new kit is unlocked, whether the last payment is before or after the s
 }
 
 test "a swap replaces nothing, and what the old kit turns out to have skipped goes to the new one" {
-  with_account(() => {
+  with_accounts(1, () => {
     old_kit = kit_that_skipped_a_week()
     expect swap_to("SK-2").int_at("kits.1.codes_issued") == 0
     var new_kit = Hardware { serial: "SK-2" }
@@ -436,7 +436,7 @@ test "a swap replaces nothing, and what the old kit turns out to have skipped go
 }
 
 test "a swap needs a registered kit that's out of the house, and that nobody else has had" {
-  with_account(() => {
+  with_accounts(1, () => {
     expect refusal(swap_to("SK-9")) == "422 unknown_kit"
     expect swap_to("SK-2").status() == 201
     expect refusal(swap_to("SK-2")) == "409 kit_taken"
@@ -452,7 +452,7 @@ test "a swap needs a registered kit that's out of the house, and that nobody els
 
 test "a kit that's put back in a paid-off house has one unlock, whenever it was paid for" {
   pays_first = each(true, false)
-  with_account(() => {
+  with_accounts(1, () => {
     var kit = kit_that_skipped_a_week()
     if pays_first { _ = pay("R1", 750) }
     _ = swap_to("SK-2")
@@ -469,7 +469,7 @@ test "a kit that's put back in a paid-off house has one unlock, whenever it was 
 }
 
 test "when the last payment races a swap, the new kit gets the unlock" {
-  with_account(() => {
+  with_accounts(1, () => {
     _ = simulate(only: [], () => tasks.map_index(2, i => if i == 0 {
       pay("R1", 1500)
     } else {
@@ -481,7 +481,7 @@ test "when the last payment races a swap, the new kit gets the unlock" {
 }
 
 test "retiring the old kit moves the days that it never got to the new one, once" {
-  with_account(() => {
+  with_accounts(1, () => {
     old_kit = kit_that_skipped_a_week()
     expect refusal(retire(old_kit)) == "409 still_installed"
     _ = swap_to("SK-2")
@@ -504,7 +504,7 @@ test "retiring the old kit moves the days that it never got to the new one, once
 }
 
 test "a retired kit can't be put back, since it would take days that have been replaced" {
-  with_account(() => {
+  with_accounts(1, () => {
     old_kit = kit_that_skipped_a_week()
     _ = swap_to("SK-2")
     retired = retire(old_kit)
@@ -514,7 +514,7 @@ test "a retired kit can't be put back, since it would take days that have been r
 }
 
 test "when putting a kit back races its retirement, only one is carried out" {
-  with_account(() => {
+  with_accounts(1, () => {
     _ = pay("R1", 350)
     _ = swap_to("SK-2")
     replies = simulate(only: [], () => tasks.map_index(2, i => if i == 0 {
@@ -534,7 +534,7 @@ test "when putting a kit back races its retirement, only one is carried out" {
 }
 
 test "when the last payment races two swaps back, the kit comes back once and gets the unlock" {
-  with_account(() => {
+  with_accounts(1, () => {
     _ = swap_to("SK-2")
     replies = simulate(only: [], () => tasks.map_index(3, i => if i == 0 {
       pay("R1", 1500)
@@ -549,7 +549,7 @@ test "when the last payment races two swaps back, the kit comes back once and ge
 }
 
 test "whatever fails, a kit is put back with its unlock or not at all" {
-  with_account(() => {
+  with_accounts(1, () => {
     _ = swap_to("SK-2")
     _ = pay("R1", 1500)
     first = simulate(() => swap_to("SK-1"))
@@ -562,7 +562,7 @@ test "whatever fails, a kit is put back with its unlock or not at all" {
 }
 
 test "a kit with a dead display is retired on an estimate, of at most its waiting days" {
-  with_account(() => {
+  with_accounts(1, () => {
     _ = buy([350, 150])
     _ = swap_to("SK-2")
     expect office().post("/kits/SK-1/retirement", `{}`).status() == 400
@@ -574,14 +574,14 @@ test "a kit with a dead display is retired on an estimate, of at most its waitin
 }
 
 test "a repeated receipt names the same code once it's settled, but has no digits" {
-  with_account(() => {
+  with_accounts(1, () => {
     kit = kit_that_skipped_a_week()
     expect report(kit).status() == 200
     _ = swap_to("SK-2")
-    expect pay("B2", 250).text_at("code.digits").starts_with("0003 0005 ")
+    expect pay("B3", 250).text_at("code.digits").starts_with("0003 0005 ")
     expect retire_dead("SK-1", 12).status() == 200
     for i, (amount, status) in [(350, "skipped"), (150, "accepted"), (250, "uncertain")] {
-      again = pay("B{i}", amount)
+      again = pay("B{i + 1}", amount)
       expect again.status() == 200 and again.text_at("code.status") == status
       expect again.text_at("code.kit") == "SK-1" and again.int_at("code.number") == i + 1
       expect not again.contains("digits")
@@ -592,7 +592,7 @@ test "a repeated receipt names the same code once it's settled, but has no digit
 }
 
 test "a reversed payment keeps its code, and is never credited or reversed again" {
-  with_account(() => {
+  with_accounts(1, () => {
     expect reverse("R1").status() == 404
     paid = pay("R1", 350)
     expect paid.json_at("reversed") == "false" and paid.int_at("days_repaid") == 0
@@ -608,9 +608,9 @@ test "a reversed payment keeps its code, and is never credited or reversed again
 }
 
 test "a repayment resends the reversed codes that are waiting on the kit in the house, in order" {
-  with_account(() => {
+  with_accounts(1, () => {
     sent = buy([100, 100, 100, 100, 100])
-    for receipt in ["B3", "B0", "B1"] { expect reverse(receipt).status() == 201 }
+    for receipt in ["B4", "B1", "B2"] { expect reverse(receipt).status() == 201 }
 
     // Another account's reversed code has the same number as one of this account's own.
     expect register("SK-3").status() == 201 and open("A2", "SK-3").status() == 201
@@ -634,9 +634,9 @@ test "a repayment resends the reversed codes that are waiting on the kit in the 
 }
 
 test "an advance that's repaid on a spare has its codes to resend once the kit is put back" {
-  with_account(() => {
+  with_accounts(1, () => {
     digits = buy([350])[0]
-    _ = reverse("B0")
+    _ = reverse("B1")
     _ = swap_to("SK-2")
     expect numbers(pay("R1", 350), "resend") == []
     expect not swap_to("SK-1").contains(digits)
@@ -645,9 +645,9 @@ test "an advance that's repaid on a spare has its codes to resend once the kit i
 }
 
 test "a household whose kit has passed a resent code gets those days from a reading" {
-  with_account(() => {
+  with_accounts(1, () => {
     var kit = kit_that_skipped_a_week()
-    _ = reverse("B0")
+    _ = reverse("B1")
     expect not kit.enter(pay("R1", 350).text_at("resend.0.digits"))
     outcome = report(kit)
     expect outcome.int_at("days_replaced") == 7 and outcome.int_at("days_cancelled") == 0
@@ -657,7 +657,7 @@ test "a household whose kit has passed a resent code gets those days from a read
 }
 
 test "a moved payment can be moved back or reversed, and the first move still repeats" {
-  with_accounts(() => {
+  with_accounts(4, () => {
     _ = pay("R1", 350)
     expect move("R1", "A2", "R2").json_at("moved") == look_up("R2").body
     expect refusal(pay("R2", 350, "A2")) == "409 receipt_reused"
@@ -673,7 +673,7 @@ test "a moved payment can be moved back or reversed, and the first move still re
 }
 
 test "a reversal gets the first refusal that applies, and changes nothing" {
-  with_accounts(() => {
+  with_accounts(4, () => {
     for receipt in ["GONE", "MOVED"] { _ = pay(receipt, 100) }
     _ = reverse("GONE")
     _ = move("MOVED", "A2", "NEW")
@@ -714,7 +714,7 @@ test "a reversal gets the first refusal that applies, and changes nothing" {
 }
 
 test "when different reversals of one payment arrive together, only one is carried out" {
-  with_accounts(() => {
+  with_accounts(4, () => {
     _ = pay("R1", 350)
     replies = simulate(only: [], () => tasks.map_index(3, i => if i == 0 {
       reverse("R1")
@@ -731,7 +731,7 @@ test "when different reversals of one payment arrive together, only one is carri
 }
 
 test "a move that races a payment for its new receipt happens whole or not at all" {
-  with_accounts(() => {
+  with_accounts(4, () => {
     _ = pay("R1", 350)
     replies = simulate(only: [], () => tasks.map_index(2, i => if i == 0 {
       move("R1", "A2", "R2")
@@ -746,7 +746,7 @@ test "a move that races a payment for its new receipt happens whole or not at al
 }
 
 test "whatever fails, a move is saved whole or not at all, and a retry doesn't move it twice" {
-  with_accounts(() => {
+  with_accounts(4, () => {
     _ = pay("R1", 350)
     first = simulate(() => move("R1", "A2", "R2"))
     expect books_of("A1")[0] + books_of("A2")[0] == 350
@@ -838,7 +838,7 @@ fn refuse_and_restart() {
 }
 
 test "the office corrects payments on four accounts" {
-  with_accounts(() => {
+  with_accounts(4, () => {
     move_to_the_right_account()
     repay_the_advance()
     cancel_by_a_reading()
@@ -939,7 +939,7 @@ fn resend_to_the_kit_that_came_back() {
 }
 
 test "the office puts two households' kits back" {
-  with_account(() => {
+  with_accounts(1, () => {
     for serial in ["SK-3", "SK-4"] { expect register(serial).status() == 201 }
     expect open("A2", "SK-3").status() == 201
     go_to_the_workshop_and_back()
@@ -971,12 +971,12 @@ test "a kit that was swapped out before kits could be put back can be put back" 
 }
 
 test "a household that lost five texts and then paid off is told what to type before its unlock" {
-  with_seven_accounts(() => {
-    buy_days("P", 5, "A1")
-    expect numbers(look_up("P5"), "account.before_unlock") == []
-    last = pay("P6", 1250)
+  with_accounts(1, () => {
+    _ = buy([50; 5])
+    expect numbers(look_up("B5"), "account.before_unlock") == []
+    last = pay("R1", 1250)
     expect last.text_at("code.digits").starts_with("0006 9999 ")
-    expect last.json_at("account.before_unlock") == "[{look_up("P1").json_at("code")}]"
+    expect last.json_at("account.before_unlock") == "[{look_up("B1").json_at("code")}]"
 
     var kit = Hardware { serial: "SK-1" }
     expect not kit.enter(last.text_at("code.digits"))
@@ -987,77 +987,77 @@ test "a household that lost five texts and then paid off is told what to type be
 }
 
 test "a kit that's put back ten codes behind comes with what to type before its unlock" {
-  with_seven_accounts(() => {
-    buy_days("P", 10, "A2")
-    _ = swap_to("SK-8", "A2")
-    last = pay("P11", 1000, "A2")
-    expect last.text_at("code.kit") == "SK-8" and last.int_at("account.unlock.number") == 1
+  with_accounts(1, () => {
+    _ = buy([50; 10])
+    _ = swap_to("SK-2")
+    last = pay("R1", 1000)
+    expect last.text_at("code.kit") == "SK-2" and last.int_at("account.unlock.number") == 1
     expect numbers(last, "account.before_unlock") == []
 
-    back = swap_to("SK-2", "A2")
+    back = swap_to("SK-1")
     expect back.int_at("unlock.number") == 11 and numbers(back, "before_unlock") == [1, 6]
-    var kit = Hardware { serial: "SK-2" }
+    var kit = Hardware { serial: "SK-1" }
     for digits in digits_in(back, "before_unlock") { expect kit.enter(digits) }
     expect kit.enter(back.text_at("unlock.digits")) and kit.is_unlocked
 
     kill()
     start([])
-    expect agent().get("/accounts/A2").body == back.body
+    expect agent().get("/accounts/A1").body == back.body
   })
 }
 
 // A stranger buys a kit's first codes, the household buys a week, and the stranger's are reversed.
-fn buy_week_behind_strangers(count: Int, account: Str) {
-  buy_days("X", count, account)
-  expect pay("R1", 350, account).int_at("code.number") == count + 1
-  for n in 1..=count { expect reverse("X{n}").status() == 201 }
+fn buy_week_behind_strangers(count: Size) {
+  _ = buy(List.filled(count, 50))
+  expect pay("R1", 350).int_at("code.number") == count + 1
+  for n in 1..=count { expect reverse("B{n}").status() == 201 }
 }
 
 test "a household whose code was held up by five reversed ones is resent its own too" {
-  with_seven_accounts(() => {
-    buy_week_behind_strangers(5, "A3")
-    repaid = pay("R2", 300, "A3")
+  with_accounts(1, () => {
+    buy_week_behind_strangers(5)
+    repaid = pay("R2", 300)
     expect repaid.int_at("days_repaid") == 5
     expect repaid.text_at("code.digits").starts_with("0007 0001 ")
     expect numbers(repaid, "resend") == [1, 2, 3, 4, 5, 6]
 
-    var kit = Hardware { serial: "SK-3" }
+    var kit = Hardware { serial: "SK-1" }
     for digits in digits_in(repaid, "resend") { expect kit.enter(digits) }
     expect kit.enter(repaid.text_at("code.digits")) and kit.total_days == 13
 
-    later = pay("R3", 50, "A3")
+    later = pay("R3", 50)
     expect later.int_at("code.number") == 8 and numbers(later, "resend") == []
     expect reverse("R3").status() == 201
-    again = pay("R2", 300, "A3")
+    again = pay("R2", 300)
     expect again.status() == 200 and numbers(again, "resend") == [1, 2, 3, 4, 5, 6]
   })
 }
 
 test "behind four reversed codes, only those are resent, and never one after the payment's own" {
-  with_seven_accounts(() => {
-    buy_week_behind_strangers(4, "A4")
-    repaid = pay("R2", 250, "A4")
+  with_accounts(1, () => {
+    buy_week_behind_strangers(4)
+    repaid = pay("R2", 250)
     expect repaid.int_at("days_repaid") == 4
     expect repaid.text_at("code.digits").starts_with("0006 0001 ")
     expect numbers(repaid, "resend") == [1, 2, 3, 4]
 
-    _ = pay("R3", 50, "A4")
+    _ = pay("R3", 50)
     expect reverse("R3").int_at("code.number") == 7
-    expect numbers(pay("R2", 250, "A4"), "resend") == [1, 2, 3, 4]
+    expect numbers(pay("R2", 250), "resend") == [1, 2, 3, 4]
   })
 }
 
 test "a real payment isn't taken for a repeat of a move that has its receipt" {
-  with_seven_accounts(() => {
-    _ = pay("D1", 350, "A5")
-    expect move("D1", "A6", "D2").status() == 201
-    expect refusal(pay("D2", 350, "A6")) == "409 receipt_reused" and books_of("A6")[0] == 350
-    for reply in [look_up("D2"), move("D1", "A6", "D2"), pay("D1", 350, "A5")] {
+  with_accounts(2, () => {
+    _ = pay("D1", 350, "A1")
+    expect move("D1", "A2", "D2").status() == 201
+    expect refusal(pay("D2", 350, "A2")) == "409 receipt_reused" and books_of("A2")[0] == 350
+    for reply in [look_up("D2"), move("D1", "A2", "D2"), pay("D1", 350, "A1")] {
       expect reply.status() == 200
     }
 
     expect reverse("D2").status() == 201
-    for (amount, id) in [(350, "A6"), (351, "A6"), (350, "A5"), (350, "A9")] {
+    for (amount, id) in [(350, "A2"), (351, "A2"), (350, "A1"), (350, "A9")] {
       expect refusal(pay("D2", amount, id)) == "409 receipt_reused"
     }
   })
@@ -1131,7 +1131,7 @@ test "however receipts collide, a payment is credited, refused or a repeat of it
   steps: List<Bookkeeping>,
 ) {
   set_time_limit(120s)
-  with_accounts(() => {
+  with_accounts(4, () => {
     var receipts = Receipts {}
     for account in 1..=2 {
       receipts.report(Report { receipt: 2 + account, account, amount: 50 })
@@ -1143,16 +1143,16 @@ test "however receipts collide, a payment is credited, refused or a repeat of it
 }
 
 test "a repayment that's reversed no longer hands out the code that it repaid" {
-  with_seven_accounts(() => {
-    expect pay("Z1", 1450, "A7").text_at("code.digits").starts_with("0001 0029 ")
+  with_accounts(1, () => {
+    expect pay("Z1", 1450).text_at("code.digits").starts_with("0001 0029 ")
     _ = reverse("Z1")
-    repaid = pay("R6", 50, "A7")
+    repaid = pay("R6", 50)
     expect repaid.int_at("days_repaid") == 1 and numbers(repaid, "resend") == [1]
 
     reversed = reverse("R6")
     expect reversed.status() == 201 and reversed.int_at("days_repaid") == 1
     expect numbers(reversed, "resend") == [] and reversed.int_at("account.days_advanced") == 29
-    for again in [look_up("R6"), reverse("R6"), pay("R6", 50, "A7")] {
+    for again in [look_up("R6"), reverse("R6"), pay("R6", 50)] {
       expect again.status() == 200 and again.body == reversed.body
     }
   })
@@ -1164,7 +1164,7 @@ fn post_with_key(path: Str, body: Str) -> Reply {
 }
 
 test "a request that repeats an idempotency key doesn't get a settled code's digits" {
-  with_account(() => {
+  with_accounts(1, () => {
     kit = kit_that_skipped_a_week()
     payment = ("/payments", `{"receipt":"R1","account":"A1","amount":750}`)
     reading = ("/kits/SK-1/readings", kit.reading()[..])
@@ -1188,7 +1188,7 @@ test "a request that repeats an idempotency key doesn't get a settled code's dig
 }
 
 test "a swap that repeats an idempotency key doesn't take out a kit that was put back since" {
-  with_account(() => {
+  with_accounts(1, () => {
     expect post_with_key("/accounts/A1/swaps", `{"kit":"SK-2"}`).status() == 201
     expect swap_to("SK-1").status() == 201
     expect refusal(post_with_key("/accounts/A1/swaps", `{"kit":"SK-2"}`)) == "409 already_done"
@@ -1197,11 +1197,11 @@ test "a swap that repeats an idempotency key doesn't take out a kit that was put
 }
 
 test "a reversal that repeats an idempotency key is shown as things stand" {
-  with_account(() => {
+  with_accounts(1, () => {
     kit = kit_that_skipped_a_week()
-    expect post_with_key("/payments/B0/reversal", `{}`).contains("digits")
+    expect post_with_key("/payments/B1/reversal", `{}`).contains("digits")
     expect report(kit).int_at("days_cancelled") == 7
-    again = post_with_key("/payments/B0/reversal", `{}`)
+    again = post_with_key("/payments/B1/reversal", `{}`)
     expect again.status() == 200 and not again.contains("digits")
   })
 }
@@ -1282,7 +1282,7 @@ test "no reply, refusal or log line has a secret, or the check digits of a wrong
 }
 
 test "a code's signature isn't the check digits of a display with the same numbers" {
-  with_account(() => {
+  with_accounts(1, () => {
     signature = buy([350])[0].trim_prefix("0001 0007 ").replace(" ", "")
     reading = json.object().put("last_code", 1).put("total_days", 7).put("check", signature)
     expect refusal(agent().post("/kits/SK-1/readings", reading.finish())) == "422 misread"
@@ -1469,7 +1469,7 @@ fn Household.after_typing_everything(self) -> List<Hardware> {
 
 test "whatever a household does, it gets what it paid for and no more" (events: List<Event>) {
   set_time_limit(120s)
-  with_account(() => {
+  with_accounts(1, () => {
     var home = Household {}
 
     // More codes than the window holds, so that there's something to skip from the start.
@@ -1504,7 +1504,7 @@ test "whatever a household typed or lost, what its paid-off account shows unlock
   events: List<Event>,
 ) {
   set_time_limit(120s)
-  with_account(() => {
+  with_accounts(1, () => {
     var home = Household {}
     for _ in 0..9 { home.live_through(:pays(50)) }
     for event in events { home.live_through(event) }
@@ -1553,7 +1553,7 @@ test "whichever codes are reversed, typing what a repayment shows skips none tha
   events: List<Event>,
 ) {
   set_time_limit(120s)
-  with_account(() => {
+  with_accounts(1, () => {
     var home = Household {}
     are_reversed = runs.first_items(4).flat_map(run => List.filled(run.length, run.is_reversed))
     for _ in are_reversed { home.make_payment(50) }

@@ -6,45 +6,26 @@ import server/scenarios { Reply, TestClient, as_user }
 import /src/hardware { Hardware, secret_of }
 import /src/main { with_server }
 
-// Runs a scene in which account A1 has kit SK-1, and SK-2 is in stock.
-pub fn with_account(scene: fn()) {
+// Runs a scene in which accounts A1, A2 and so on have kits SK-1, SK-2 and so on, each for thirty
+// days at 50 shillings. One more kit is in stock.
+pub fn with_accounts(count: Int, scene: fn()) {
   with_server(() => {
-    for serial in ["SK-1", "SK-2"] { expect register(serial).status() == 201 }
-    expect open("A1", "SK-1").status() == 201
+    for n in 1..=count + 1 { expect register("SK-{n}").status() == 201 }
+    for n in 1..=count { expect open("A{n}", "SK-{n}").status() == 201 }
     scene()
   })
 }
 
-// Runs a scene in which accounts A1 to A4 have kits SK-1 to SK-4, and SK-5 is in stock.
-pub fn with_accounts(scene: fn()) {
-  with_server(() => {
-    for n in 1..=5 { expect register("SK-{n}").status() == 201 }
-    for n in 1..=4 { expect open("A{n}", "SK-{n}").status() == 201 }
-    scene()
-  })
-}
-
-// Runs a scene in which accounts A1 to A7 have kits SK-1 to SK-7, and SK-8 is in stock.
-pub fn with_seven_accounts(scene: fn()) {
-  with_server(() => {
-    for n in 1..=8 { expect register("SK-{n}").status() == 201 }
-    for n in 1..=7 { expect open("A{n}", "SK-{n}").status() == 201 }
-    scene()
-  })
-}
-
-// Makes these payments, and returns the digits of their codes.
-pub fn buy(amounts: [Int]) -> List<Text> {
+// Buys a kit's first codes, and returns their digits. Receipt B1 buys code 1, B2 code 2, and so on.
+pub fn buy(amounts: [Int], account: Str = "A1") -> List<Text> {
   var digits = List<Text>()
-  for i, amount in amounts { digits.push(pay("B{i}", amount).text_at("code.digits")) }
-  digits
-}
-
-// Buys a kit's first codes for a day each, under receipts such as P1, P2 and P3.
-pub fn buy_days(prefix: Str, count: Int, account: Str) {
-  for n in 1..=count {
-    expect pay("{prefix}{n}", 50, account).int_at("code.number") == n
+  for i, amount in amounts {
+    paid = pay("B{i + 1}", amount, account)
+    expect paid.int_at("code.number") == i + 1
+    digits.push(paid.text_at("code.digits"))
   }
+
+  digits
 }
 
 // Buys codes for 7, 3 and 5 days, and returns a kit that has had only the second.

@@ -19,7 +19,7 @@ with scenarios
 
 pub fn with_server(scene: fn()) { with_server_on([], scene) }
 
-fn with_server_on(files: [(Str, [u8])], scene: fn()) {
+pub fn with_server_on(files: [(Str, [u8])], scene: fn()) {
   tokens = [
     "OFFICE_TOKENS=olive:olive-0123456789abcdef",
     "AGENT_TOKENS=amos:amos-0123456789abcdef,beth:beth-0123456789abcdef",
@@ -848,27 +848,6 @@ test "the office corrects payments on four accounts" {
   })
 }
 
-// What the last release without reversals saved, once R1 had paid 350 to A1. The zeros at the end
-// of its journal are left out.
-const old_state_0: [u8] = embed "before_reversals/state.0"
-const old_state_1: [u8] = embed "before_reversals/state.1"
-const old_state_end: [u8] = embed "before_reversals/state.end"
-
-test "a payment from before there were reversals can be reversed" {
-  files: [(Str, [u8]); 3] = [
-    ("data/state.0", old_state_0),
-    ("data/state.1", old_state_1),
-    ("data/state.end", old_state_end),
-  ]
-
-  with_server_on(files, () => {
-    old_payment = look_up("R1")
-    expect old_payment.int_at("days_repaid") == 0 and books(old_payment) == [350, 7, 0, 7]
-    expect old_payment.text_at("code.digits") == "0001 0007 2877 6916"
-    expect books(reverse("R1")) == [0, 0, 7, 7]
-  })
-}
-
 fn go_to_the_workshop_and_back() {
   expect installed() == "SK-1"
   first = pay("R1", 350)
@@ -946,27 +925,6 @@ test "the office puts two households' kits back" {
     carry_on_with_the_mended_kit()
     retire_the_spare()
     resend_to_the_kit_that_came_back()
-  })
-}
-
-// What the last release that couldn't put a kit back saved, once R1 had paid 350 to A1 and it was
-// swapped from SK-1 to SK-2. The zeros at the end of its journal are left out.
-const swapped_state_0: [u8] = embed "before_put_back/state.0"
-const swapped_state_1: [u8] = embed "before_put_back/state.1"
-const swapped_state_end: [u8] = embed "before_put_back/state.end"
-
-test "a kit that was swapped out before kits could be put back can be put back" {
-  files: [(Str, [u8]); 3] = [
-    ("data/state.0", swapped_state_0),
-    ("data/state.1", swapped_state_1),
-    ("data/state.end", swapped_state_end),
-  ]
-
-  with_server_on(files, () => {
-    expect installed() == "SK-2" and books_of("A1") == [350, 7, 0, 7]
-    back = swap_to("SK-1")
-    expect back.status() == 201 and back.text_at("installed") == "SK-1"
-    expect look_up("R1").text_at("code.digits") == "0001 0007 2877 6916"
   })
 }
 
@@ -1060,25 +1018,6 @@ test "a real payment isn't taken for a repeat of a move that has its receipt" {
     for (amount, id) in [(350, "A2"), (351, "A2"), (350, "A1"), (350, "A9")] {
       expect refusal(pay("D2", amount, id)) == "409 receipt_reused"
     }
-  })
-}
-
-// What the last release that took a move's receipt for a repeat saved, once D1 had paid 350 to A5
-// and was moved to A6 as D2. The zeros at the end of its journal are left out.
-const moved_state_0: [u8] = embed "before_refusing_moved/state.0"
-const moved_state_1: [u8] = embed "before_refusing_moved/state.1"
-const moved_state_end: [u8] = embed "before_refusing_moved/state.end"
-
-test "a real payment isn't taken for a repeat of a move that an earlier release saved" {
-  files: [(Str, [u8]); 3] = [
-    ("data/state.0", moved_state_0),
-    ("data/state.1", moved_state_1),
-    ("data/state.end", moved_state_end),
-  ]
-
-  with_server_on(files, () => {
-    expect look_up("D2").status() == 200 and pay("D1", 350, "A5").status() == 200
-    expect refusal(pay("D2", 350, "A6")) == "409 receipt_reused"
   })
 }
 

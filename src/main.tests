@@ -756,175 +756,199 @@ test "whatever fails, a move is saved whole or not at all, and a retry doesn't m
   })
 }
 
-fn move_to_the_right_account() {
-  digits = pay("R1", 350).text_at("code.digits")
-  moved = move("R1", "A2", "R1-M")
-  expect moved.status() == 201 and moved.json_at("reversed") == "true"
-  expect moved.text_at("moved_to") == "R1-M" and moved.text_at("code.digits") == digits
-  expect digits.starts_with("0001 0007 ") and moved.text_at("moved.code.kit") == "SK-2"
-  expect books(moved) == [0, 0, 7, 7] and moved.int_at("account.shillings.owed") == 1500
-  expect moved.text_at("moved.code.digits").starts_with("0001 0007 ")
-  expect books(moved, at: "moved.account.") == [350, 7, 0, 7]
+test "a move buys the right account its own code, and leaves the wrong one's as an advance" {
+  with_accounts(2, () => {
+    digits = pay("R1", 350).text_at("code.digits")
+    moved = move("R1", "A2", "R1-M")
+    expect moved.status() == 201 and moved.json_at("reversed") == "true"
+    expect moved.text_at("moved_to") == "R1-M" and moved.text_at("code.digits") == digits
+    expect digits.starts_with("0001 0007 ") and moved.text_at("moved.code.kit") == "SK-2"
+    expect books(moved) == [0, 0, 7, 7] and moved.int_at("account.shillings.owed") == 1500
+    expect moved.text_at("moved.code.digits").starts_with("0001 0007 ")
+    expect books(moved, at: "moved.account.") == [350, 7, 0, 7]
 
-  again = move("R1", "A2", "R1-M")
-  expect again.status() == 200 and again.body == moved.body
-  expect refusal(reverse("R1")) == "409 already_reversed"
-  reported = pay("R1", 350)
-  expect reported.status() == 200 and reported.json_at("reversed") == "true"
-  expect reported.text_at("code.digits") == digits and books(reported) == [0, 0, 7, 7]
-  expect look_up("R1").body == reported.body
-}
-
-fn repay_the_advance() {
-  part = pay("R2", 150)
-  expect not part.contains(`"code":`) and part.int_at("days_repaid") == 3
-  expect numbers(part, "resend") == [1] and part.int_at("account.days_advanced") == 4
-  rest = pay("R3", 300)
-  expect rest.int_at("days_repaid") == 4 and numbers(rest, "resend") == [1]
-  expect rest.text_at("code.digits").starts_with("0002 0002 ") and books(rest) == [450, 9, 0, 9]
-  again = pay("R2", 150)
-  expect again.int_at("days_repaid") == 3 and not again.contains(`"code":`)
-}
-
-fn cancel_by_a_reading() {
-  var kit = Hardware { serial: "SK-2" }
-  expect kit.enter(pay("R4", 100, "A2").text_at("code.digits"))
-  expect kit.last_code == 2 and kit.total_days == 2
-  expect pay("R5", 150, "A2").text_at("code.digits").starts_with("0003 0003 ")
-  expect reverse("R5").int_at("account.days_advanced") == 3
-  outcome = report(kit)
-  expect outcome.int_at("days_replaced") == 7 and outcome.int_at("days_cancelled") == 3
-  expect outcome.text_at("replacement.digits").starts_with("0004 0004 ")
-  expect numbers(outcome, "to_type") == [3, 4] and books(outcome) == [450, 9, 0, 7]
-  expect outcome.json_at("account.days") == `{"issued":16,"used":2,"waiting":7,"replaced":7}`
-}
-
-fn cancel_by_a_retirement() {
-  expect not pay("R6", 30, "A3").contains(`"code":`)
-  expect pay("R7", 30, "A3").text_at("code.digits").starts_with("0001 0001 ")
-  expect books(reverse("R6")) == [30, 0, 1, 1]
-  expect swap_to("SK-5", "A3").status() == 201
-  outcome = retire_dead("SK-3", 1)
-  expect outcome.int_at("days_replaced") == 1 and outcome.int_at("days_cancelled") == 1
-  expect not outcome.contains("replacement") and books(outcome) == [30, 0, 0, 0]
-}
-
-fn keep_the_unlock() {
-  expect pay("R8", 1000, "A4").text_at("code.digits").starts_with("0001 0020 ")
-  expect reverse("R8").int_at("account.days_advanced") == 20
-  full = pay("R9", 1500, "A4")
-  expect full.int_at("days_repaid") == 20 and numbers(full, "resend") == [1]
-  expect full.text_at("code.digits").starts_with("0002 9999 ")
-  expect full.int_at("account.days_covered_by_unlock") == 10 and books(full) == [1500, 30, 0, 20]
-  _ = pay("R10", 1500, "A4")
-  reversed = reverse("R9")
-  expect reversed.status() == 201 and books(reversed) == [1500, 30, 0, 20]
-  expect reversed.int_at("account.shillings.overpaid") == 0
-  expect reversed.json_at("account.unlock") == full.json_at("code")
-  expect refusal(reverse("R10")) == "409 unlock_issued"
-}
-
-fn refuse_and_restart() {
-  expect office().post("/payments/R2/reversal", `{"to_account":"A2"}`).status() == 400
-  expect move("R2", "A9", "R2-M").status() == 404
-  expect refusal(move("R2", "A1", "R2-M")) == "409 same_account"
-  expect refusal(move("R2", "A2", "R1-M")) == "409 receipt_reused"
-  expect agent().post("/payments/R2/reversal", `{}`).status() == 403
-  kill()
-  start([])
-  expect look_up("R2").json_at("reversed") == "false" and numbers(look_up("R2"), "resend") == [1]
-  expect look_up("R2-M").status() == 404 and shown("shillings.paid") == 450
-  expect move("R1", "A2", "R1-M").status() == 200
-}
-
-test "the office corrects payments on four accounts" {
-  with_accounts(4, () => {
-    move_to_the_right_account()
-    repay_the_advance()
-    cancel_by_a_reading()
-    cancel_by_a_retirement()
-    keep_the_unlock()
-    refuse_and_restart()
+    again = move("R1", "A2", "R1-M")
+    expect again.status() == 200 and again.body == moved.body
+    expect refusal(reverse("R1")) == "409 already_reversed"
+    reported = pay("R1", 350)
+    expect reported.status() == 200 and reported.json_at("reversed") == "true"
+    expect reported.text_at("code.digits") == digits and books(reported) == [0, 0, 7, 7]
+    expect look_up("R1").body == reported.body
   })
 }
 
-fn go_to_the_workshop_and_back() {
-  expect installed() == "SK-1"
-  first = pay("R1", 350)
-  expect first.text_at("code.digits").starts_with("0001 0007 ")
-  expect swap_to("SK-2").text_at("installed") == "SK-2"
-  spare = pay("R2", 150)
-  expect spare.text_at("code.kit") == "SK-2"
-  expect spare.text_at("code.digits").starts_with("0001 0003 ")
-
-  back = swap_to("SK-1")
-  expect back.status() == 201 and back.text_at("installed") == "SK-1"
-  expect back.int_at("kits.size") == 2 and books(back, at: "") == [500, 10, 0, 10]
-  for i, serial in ["SK-1", "SK-2"] {
-    expect back.text_at("kits.{i}.serial") == serial and back.int_at("kits.{i}.codes_issued") == 1
-  }
-
-  expect back.json_at("shillings") == spare.json_at("account.shillings")
-  expect look_up("R1").json_at("code") == first.json_at("code")
+test "payments repay the advance that a move left, and only the rest gets a code" {
+  with_accounts(2, () => {
+    _ = pay("R1", 350)
+    _ = move("R1", "A2", "R1-M")
+    part = pay("R2", 150)
+    expect not part.contains(`"code":`) and part.int_at("days_repaid") == 3
+    expect numbers(part, "resend") == [1] and part.int_at("account.days_advanced") == 4
+    rest = pay("R3", 300)
+    expect rest.int_at("days_repaid") == 4 and numbers(rest, "resend") == [1]
+    expect rest.text_at("code.digits").starts_with("0002 0002 ") and books(rest) == [450, 9, 0, 9]
+    again = pay("R2", 150)
+    expect again.int_at("days_repaid") == 3 and not again.contains(`"code":`)
+  })
 }
 
-fn carry_on_with_the_mended_kit() {
-  var kit = Hardware { serial: "SK-1" }
-  expect kit.enter(pay("R3", 100).text_at("code.digits"))
-  expect kit.last_code == 2 and kit.total_days == 2
-
-  for reply in [swap_to("SK-1"), swap_to("SK-2", "A2"), open("A3", "SK-2")] {
-    expect refusal(reply) == "409 kit_taken"
-  }
-
-  expect refusal(retire_dead("SK-1", 0)) == "409 still_installed"
-
-  outcome = report(kit)
-  expect outcome.int_at("days_replaced") == 7 and numbers(outcome, "to_type") == [3]
-  expect outcome.text_at("replacement.kit") == "SK-1"
-  expect outcome.json_at("replacement") == outcome.json_at("to_type.0")
+test "a reading's skipped days cancel an advance, and only the rest gets a code" {
+  with_accounts(2, () => {
+    // The kit skips the week that a move bought.
+    _ = pay("R1", 350)
+    _ = move("R1", "A2", "R1-M")
+    var kit = Hardware { serial: "SK-2" }
+    expect kit.enter(pay("R2", 100, "A2").text_at("code.digits"))
+    expect kit.last_code == 2 and kit.total_days == 2
+    expect pay("R3", 150, "A2").text_at("code.digits").starts_with("0003 0003 ")
+    expect reverse("R3").int_at("account.days_advanced") == 3
+    outcome = report(kit)
+    expect outcome.int_at("days_replaced") == 7 and outcome.int_at("days_cancelled") == 3
+    expect outcome.text_at("replacement.digits").starts_with("0004 0004 ")
+    expect numbers(outcome, "to_type") == [3, 4] and books(outcome) == [450, 9, 0, 7]
+    expect outcome.json_at("account.days") == `{"issued":16,"used":2,"waiting":7,"replaced":7}`
+  })
 }
 
-fn retire_the_spare() {
-  for serial in ["SK-2", "SK-1"] {
-    swapped = swap_to(serial)
-    expect swapped.status() == 201 and swapped.int_at("kits.size") == 2
-  }
-
-  kill()
-  start([])
-  expect installed() == "SK-1"
-  outcome = retire(Hardware { serial: "SK-2" })
-  expect outcome.int_at("days_replaced") == 3 and numbers(outcome, "to_type") == [3, 4]
-  expect outcome.text_at("replacement.kit") == "SK-1"
-  expect outcome.json_at("replacement") == outcome.json_at("to_type.1")
-  expect outcome.int_at("account.days_bought") == 12
-  expect outcome.json_at("account.days") == `{"issued":22,"used":2,"waiting":10,"replaced":10}`
-}
-
-fn resend_to_the_kit_that_came_back() {
-  reversed = pay("R4", 200, "A2").json_at("code")
-  expect reverse("R4").text_at("code.digits").starts_with("0001 0004 ")
-  expect swap_to("SK-4", "A2").status() == 201
-  part = pay("R5", 50, "A2")
-  expect part.int_at("days_repaid") == 1 and not part.contains(`"code":`)
-  expect numbers(part, "resend") == []
-
-  expect swap_to("SK-3", "A2").int_at("days_advanced") == 3
-  rest = pay("R6", 250, "A2")
-  expect rest.int_at("days_repaid") == 3 and rest.json_at("resend") == "[{reversed}]"
-  expect rest.text_at("code.kit") == "SK-3"
-  expect rest.text_at("code.digits").starts_with("0002 0002 ")
-}
-
-test "the office puts two households' kits back" {
+test "a retirement whose days all cancel an advance issues no code" {
   with_accounts(1, () => {
-    for serial in ["SK-3", "SK-4"] { expect register(serial).status() == 201 }
-    expect open("A2", "SK-3").status() == 201
-    go_to_the_workshop_and_back()
-    carry_on_with_the_mended_kit()
-    retire_the_spare()
-    resend_to_the_kit_that_came_back()
+    expect not pay("R1", 30).contains(`"code":`)
+    expect pay("R2", 30).text_at("code.digits").starts_with("0001 0001 ")
+    expect books(reverse("R1")) == [30, 0, 1, 1]
+    expect swap_to("SK-2").status() == 201
+    outcome = retire_dead("SK-1", 1)
+    expect outcome.int_at("days_replaced") == 1 and outcome.int_at("days_cancelled") == 1
+    expect not outcome.contains("replacement") and books(outcome) == [30, 0, 0, 0]
+  })
+}
+
+test "a payment that repays an advance can buy the unlock, and the account then stays paid off" {
+  with_accounts(1, () => {
+    expect pay("R1", 1000).text_at("code.digits").starts_with("0001 0020 ")
+    expect reverse("R1").int_at("account.days_advanced") == 20
+    full = pay("R2", 1500)
+    expect full.int_at("days_repaid") == 20 and numbers(full, "resend") == [1]
+    expect full.text_at("code.digits").starts_with("0002 9999 ")
+    expect full.int_at("account.days_covered_by_unlock") == 10 and books(full) == [1500, 30, 0, 20]
+    _ = pay("R3", 1500)
+    reversed = reverse("R2")
+    expect reversed.status() == 201 and books(reversed) == [1500, 30, 0, 20]
+    expect reversed.int_at("account.shillings.overpaid") == 0
+    expect reversed.json_at("account.unlock") == full.json_at("code")
+    expect refusal(reverse("R3")) == "409 unlock_issued"
+  })
+}
+
+test "after a restart, a move still repeats, and refused ones have left no trace" {
+  with_accounts(2, () => {
+    _ = pay("R1", 350)
+    _ = move("R1", "A2", "R1-M")
+    _ = pay("R2", 150)
+    _ = pay("R3", 300)
+
+    expect office().post("/payments/R2/reversal", `{"to_account":"A2"}`).status() == 400
+    expect move("R2", "A9", "R2-M").status() == 404
+    expect refusal(move("R2", "A1", "R2-M")) == "409 same_account"
+    expect refusal(move("R2", "A2", "R1-M")) == "409 receipt_reused"
+    expect agent().post("/payments/R2/reversal", `{}`).status() == 403
+
+    kill()
+    start([])
+    expect look_up("R2").json_at("reversed") == "false" and numbers(look_up("R2"), "resend") == [1]
+    expect look_up("R2-M").status() == 404 and shown("shillings.paid") == 450
+    expect move("R1", "A2", "R1-M").status() == 200
+  })
+}
+
+test "a kit that's put back is listed once, and keeps its codes and its account's money" {
+  with_accounts(1, () => {
+    expect installed() == "SK-1"
+    first = pay("R1", 350)
+    expect first.text_at("code.digits").starts_with("0001 0007 ")
+    expect swap_to("SK-2").text_at("installed") == "SK-2"
+    spare = pay("R2", 150)
+    expect spare.text_at("code.kit") == "SK-2"
+    expect spare.text_at("code.digits").starts_with("0001 0003 ")
+
+    back = swap_to("SK-1")
+    expect back.status() == 201 and back.text_at("installed") == "SK-1"
+    expect back.int_at("kits.size") == 2 and books(back, at: "") == [500, 10, 0, 10]
+    for i, serial in ["SK-1", "SK-2"] {
+      expect back.text_at("kits.{i}.serial") == serial and back.int_at("kits.{i}.codes_issued") == 1
+    }
+
+    expect back.json_at("shillings") == spare.json_at("account.shillings")
+    expect look_up("R1").json_at("code") == first.json_at("code")
+  })
+}
+
+test "a kit that's put back gets the next codes, and the spare stays with its household" {
+  with_accounts(1, () => {
+    _ = pay("R1", 350)
+    _ = swap_to("SK-2")
+    _ = pay("R2", 150)
+    _ = swap_to("SK-1")
+    expect register("SK-3").status() == 201 and open("A2", "SK-3").status() == 201
+
+    var kit = Hardware { serial: "SK-1" }
+    expect kit.enter(pay("R3", 100).text_at("code.digits"))
+    expect kit.last_code == 2 and kit.total_days == 2
+
+    for reply in [swap_to("SK-1"), swap_to("SK-2", "A2"), open("A3", "SK-2")] {
+      expect refusal(reply) == "409 kit_taken"
+    }
+
+    expect refusal(retire_dead("SK-1", 0)) == "409 still_installed"
+
+    outcome = report(kit)
+    expect outcome.int_at("days_replaced") == 7 and numbers(outcome, "to_type") == [3]
+    expect outcome.text_at("replacement.kit") == "SK-1"
+    expect outcome.json_at("replacement") == outcome.json_at("to_type.0")
+  })
+}
+
+test "a retired spare's days go to the kit that was put back, even after a restart" {
+  with_accounts(1, () => {
+    _ = pay("R1", 350)
+    _ = swap_to("SK-2")
+    _ = pay("R2", 150)
+    _ = swap_to("SK-1")
+
+    // The kit skips its first code, which is replaced by code 3.
+    var kit = Hardware { serial: "SK-1" }
+    expect kit.enter(pay("R3", 100).text_at("code.digits")) and report(kit).status() == 200
+
+    for serial in ["SK-2", "SK-1"] {
+      swapped = swap_to(serial)
+      expect swapped.status() == 201 and swapped.int_at("kits.size") == 2
+    }
+
+    kill()
+    start([])
+    expect installed() == "SK-1"
+    outcome = retire(Hardware { serial: "SK-2" })
+    expect outcome.int_at("days_replaced") == 3 and numbers(outcome, "to_type") == [3, 4]
+    expect outcome.text_at("replacement.kit") == "SK-1"
+    expect outcome.json_at("replacement") == outcome.json_at("to_type.1")
+    expect outcome.int_at("account.days_bought") == 12
+    expect outcome.json_at("account.days") == `{"issued":22,"used":2,"waiting":10,"replaced":10}`
+  })
+}
+
+test "a repayment resends a kit's reversed code once that kit is back, and not before" {
+  with_accounts(1, () => {
+    reversed = pay("R1", 200).json_at("code")
+    expect reverse("R1").text_at("code.digits").starts_with("0001 0004 ")
+    expect swap_to("SK-2").status() == 201
+    part = pay("R2", 50)
+    expect part.int_at("days_repaid") == 1 and not part.contains(`"code":`)
+    expect numbers(part, "resend") == []
+
+    expect swap_to("SK-1").int_at("days_advanced") == 3
+    rest = pay("R3", 250)
+    expect rest.int_at("days_repaid") == 3 and rest.json_at("resend") == "[{reversed}]"
+    expect rest.text_at("code.kit") == "SK-1"
+    expect rest.text_at("code.digits").starts_with("0002 0002 ")
   })
 }
 

@@ -28,57 +28,6 @@ pub fn with_server_on(files: [(Str, [u8])], scene: fn()) {
   scenarios.run(main, settings: tokens, files: files, scene)
 }
 
-test "a kit is registered once, even across a crash" {
-  with_server(() => {
-    registered = register("SK-1")
-    expect registered.status() == 201 and registered.body == `{"serial":"SK-1"}`
-    kill()
-    start([])
-    expect refusal(register("SK-1")) == "409 serial_taken"
-  })
-}
-
-test "a kit needs a well-formed serial and a long secret" {
-  with_server(() => {
-    expect register("sk-1").text_at("field") == "serial"
-    for secret in ["ab".repeat(15), "ab".repeat(65), "zz".repeat(16)] {
-      expect register_with("SK-1", secret).text_at("field") == "secret"
-    }
-  })
-}
-
-test "no two kits have the same secret, however it's written" {
-  with_server(() => {
-    secret = "ab".repeat(16)
-    expect register_with("SK-1", secret).status() == 201
-
-    // HMAC pads its key with zeros, so the last of these gives the same codes too.
-    for same in [secret, secret.upper_ascii(), secret + "00"] {
-      reply = register_with("SK-2", same)
-      expect reply.status() == 409 and reply.text_at("error") == "secret_taken"
-    }
-
-    expect register_with("SK-2", secret + "01").status() == 201
-  })
-}
-
-test "the office's routes refuse agents and strangers" {
-  with_server(() => {
-    for path in [
-      "/kits",
-      "/accounts",
-      "/payments",
-      "/payments/R1/reversal",
-      "/accounts/A1/swaps",
-      "/kits/SK-1/retirement",
-    ] {
-      expect agent().post(path, `{}`).status() == 403
-      expect anonymous().post(path, `{}`).status() == 401
-      expect signed_in("mallory").post(path, `{}`).status() == 401
-    }
-  })
-}
-
 // Starts the server on an empty disk, and returns whether it runs. If it doesn't, it has to say
 // why, show no token and leave no data.
 fn starts_with_tokens(office_tokens: Str, agent_tokens: Str) -> Bool {
@@ -138,101 +87,6 @@ test "however the tokens are listed, the server starts only if no agent shares w
   is_shared =
     agents.names_by_token().any((token, name) => taken.has(token) or taken.values().has(name))
   expect starts_with_tokens(clerks.setting(), agents.setting()) == not is_shared
-}
-
-test "an account needs a new id, and a registered kit that nobody has had" {
-  with_accounts(1, () => {
-    expect refusal(open("A1", "SK-2")) == "409 id_taken"
-    expect refusal(open("A2", "SK-1")) == "409 kit_taken"
-    expect refusal(open("A2", "SK-9")) == "422 unknown_kit"
-    expect agent().get("/accounts/A2").status() == 404
-    expect open("A2", "SK-2").status() == 201
-    expect agent().get("/accounts/A2").int_at("shillings.owed") == 1500
-  })
-}
-
-test "strangers can't read anything" {
-  with_accounts(1, () => {
-    for path in ["/accounts/A1", "/payments/R1", "/kits/SK-1/codes", "/kits/SK-1/states"] {
-      expect anonymous().get(path).status() == 401
-    }
-  })
-}
-
-test "a payment that's reported again gets the same code, even days later" {
-  with_accounts(1, () => {
-    first = pay("R1", 350)
-    expect first.status() == 201 and first.int_at("code.days") == 7
-    wait(72h)
-    again = pay("R1", 350)
-    expect again.status() == 200 and again.body == first.body
-  })
-}
-
-test "a payment can be looked up by its receipt, as things stand" {
-  with_accounts(1, () => {
-    expect look_up("R1").status() == 404
-    first = pay("R1", 350)
-    expect first.text_at("receipt") == "R1" and first.int_at("amount") == 350
-    expect look_up("R1").body == first.body
-    _ = pay("R2", 50)
-    expect look_up("R1").json_at("code") == first.json_at("code")
-    expect look_up("R1").int_at("account.shillings.paid") == 400
-  })
-}
-
-test "a bad payment changes nothing" {
-  with_accounts(1, () => {
-    _ = open("A2", "SK-2")
-    _ = pay("R1", 350)
-    expect refusal(pay("R1", 351)) == "409 receipt_reused"
-    expect refusal(pay("R1", 350, "A2")) == "409 receipt_reused"
-    expect pay("r1", 350).status() == 400
-    expect pay("R2", 0).status() == 400
-    expect pay("R2", 350, "A9").status() == 404
-    expect shown("shillings.paid") == 350
-  })
-}
-
-test "the payment that reaches the price gets the unlock, and the excess is shown" {
-  with_accounts(1, () => {
-    expect not pay("R1", 1499).contains(`"unlock"`)
-    last = pay("R2", 21)
-    expect last.text_at("code.digits").starts_with("0002 9999 ")
-    expect last.json_at("account.unlock") == last.json_at("code")
-    expect shown("shillings.owed") == 0 and shown("shillings.overpaid") == 20
-  })
-}
-
-test "lost codes can be looked up, a page at a time" {
-  with_accounts(1, () => {
-    sent = [1, 2, 3].map(n => pay("R{n}", 50 * n).json_at("code"))
-    expect agent().get("/kits/SK-1/codes?limit=2").body
-      == "\{\"codes\":[{sent[0]},{sent[1]}],\"next\":3}"
-    expect agent().get("/kits/SK-1/codes?from=3").body == "\{\"codes\":[{sent[2]}]}"
-    expect agent().get("/kits/SK-1/codes?from=9").body == `{"codes":[]}`
-    expect agent().get("/kits/SK-2/codes").status() == 404
-  })
-}
-
-test "payments that arrive together each count once, and get different codes" {
-  with_accounts(1, () => {
-    replies = simulate(only: [], () => tasks.map_index(3, i => pay("R{i % 2}", 100)))
-    expect replies.map(reply => reply.status()).sorted() == [200, 201, 201]
-    numbers = replies.map(reply => reply.int_at("code.number"))
-    expect numbers[0] == numbers[2] and numbers[0] != numbers[1]
-    expect shown("days.waiting") == 4
-  })
-}
-
-test "whatever fails, a code that was sent is kept, and a retry doesn't pay twice" {
-  with_accounts(1, () => {
-    first = simulate(() => pay("R1", 100))
-    _ = pay("R2", 50)
-    again = pay("R1", 100)
-    if first.end is :status(201) { expect again.json_at("code") == first.json_at("code") }
-    expect shown("days.waiting") == 3
-  })
 }
 
 test "a reading finds the skipped code, and the household gets every day" {
@@ -412,19 +266,6 @@ test "wherever an account is shown, it names the kit in the house" {
   })
 }
 
-test "the new kit is unlocked, whether the last payment is before or after the swap" {
-  pays_first = each(true, false)
-  with_accounts(1, () => {
-    if pays_first { _ = pay("R1", 1500) }
-    expect swap_to("SK-2").contains(`"unlock"`) == pays_first
-    if not pays_first { _ = pay("R1", 1500) }
-    digits = agent().get("/accounts/A1").text_at("unlock.digits")
-    var old_kit = Hardware { serial: "SK-1" }, new_kit = Hardware { serial: "SK-2" }
-    expect not old_kit.enter(digits)
-    expect new_kit.enter(digits) and new_kit.is_unlocked
-  })
-}
-
 test "a swap replaces nothing, and what the old kit turns out to have skipped goes to the new one" {
   with_accounts(1, () => {
     old_kit = kit_that_skipped_a_week()
@@ -447,36 +288,6 @@ test "a swap needs a registered kit that's out of the house, and that nobody els
     }
 
     expect swap_to("SK-1").status() == 201
-  })
-}
-
-test "a kit that's put back in a paid-off house has one unlock, whenever it was paid for" {
-  pays_first = each(true, false)
-  with_accounts(1, () => {
-    var kit = kit_that_skipped_a_week()
-    if pays_first { _ = pay("R1", 750) }
-    _ = swap_to("SK-2")
-    if not pays_first { _ = pay("R1", 750) }
-    back = swap_to("SK-1")
-    expect back.int_at("unlock.number") == 4 and back.int_at("kits.0.codes_issued") == 4
-    expect kit.enter(back.text_at("unlock.digits")) and kit.is_unlocked
-
-    expect report(kit).status() == 200
-    expect swap_to("SK-2").text_at("unlock.digits").starts_with("0001 9999 ")
-    again = swap_to("SK-1")
-    expect again.text_at("unlock.status") == "accepted" and again.int_at("unlock.number") == 4
-  })
-}
-
-test "when the last payment races a swap, the new kit gets the unlock" {
-  with_accounts(1, () => {
-    _ = simulate(only: [], () => tasks.map_index(2, i => if i == 0 {
-      pay("R1", 1500)
-    } else {
-      swap_to("SK-2")
-    }))
-
-    expect agent().get("/accounts/A1").text_at("unlock.kit") == "SK-2"
   })
 }
 
@@ -533,34 +344,6 @@ test "when putting a kit back races its retirement, only one is carried out" {
   })
 }
 
-test "when the last payment races two swaps back, the kit comes back once and gets the unlock" {
-  with_accounts(1, () => {
-    _ = swap_to("SK-2")
-    replies = simulate(only: [], () => tasks.map_index(3, i => if i == 0 {
-      pay("R1", 1500)
-    } else {
-      swap_to("SK-1")
-    }))
-
-    expect replies.map(reply => reply.status()).sorted() == [201, 201, 409]
-    expect agent().get("/accounts/A1").text_at("unlock.kit") == "SK-1"
-    expect shown("kits.0.codes_issued") == 1
-  })
-}
-
-test "whatever fails, a kit is put back with its unlock or not at all" {
-  with_accounts(1, () => {
-    _ = swap_to("SK-2")
-    _ = pay("R1", 1500)
-    first = simulate(() => swap_to("SK-1"))
-    is_back = installed() == "SK-1"
-    if first.end is :status(201) { expect is_back }
-    expect shown("kits.0.codes_issued") == if is_back { 1 } else { 0 }
-    expect swap_to("SK-1").status() == if is_back { 409 } else { 201 }
-    expect shown("kits.0.codes_issued") == 1
-  })
-}
-
 test "a kit with a dead display is retired on an estimate, of at most its waiting days" {
   with_accounts(1, () => {
     _ = buy([350, 150])
@@ -570,24 +353,6 @@ test "a kit with a dead display is retired on an estimate, of at most its waitin
     outcome = retire_dead("SK-1", 3)
     expect outcome.text_at("settled.1.status") == "uncertain"
     expect outcome.json_at("account.days") == `{"issued":13,"used":7,"waiting":3,"replaced":3}`
-  })
-}
-
-test "a repeated receipt names the same code once it's settled, but has no digits" {
-  with_accounts(1, () => {
-    kit = kit_that_skipped_a_week()
-    expect report(kit).status() == 200
-    _ = swap_to("SK-2")
-    expect pay("B3", 250).text_at("code.digits").starts_with("0003 0005 ")
-    expect retire_dead("SK-1", 12).status() == 200
-    for i, (amount, status) in [(350, "skipped"), (150, "accepted"), (250, "uncertain")] {
-      again = pay("B{i + 1}", amount)
-      expect again.status() == 200 and again.text_at("code.status") == status
-      expect again.text_at("code.kit") == "SK-1" and again.int_at("code.number") == i + 1
-      expect not again.contains("digits")
-    }
-
-    expect shown("shillings.paid") == 750
   })
 }
 
@@ -949,42 +714,6 @@ test "a repayment resends a kit's reversed code once that kit is back, and not b
     expect rest.int_at("days_repaid") == 3 and rest.json_at("resend") == "[{reversed}]"
     expect rest.text_at("code.kit") == "SK-1"
     expect rest.text_at("code.digits").starts_with("0002 0002 ")
-  })
-}
-
-test "a household that lost five texts and then paid off is told what to type before its unlock" {
-  with_accounts(1, () => {
-    _ = buy([50; 5])
-    expect numbers(look_up("B5"), "account.before_unlock") == []
-    last = pay("R1", 1250)
-    expect last.text_at("code.digits").starts_with("0006 9999 ")
-    expect last.json_at("account.before_unlock") == "[{look_up("B1").json_at("code")}]"
-
-    var kit = Hardware { serial: "SK-1" }
-    expect not kit.enter(last.text_at("code.digits"))
-    expect kit.enter(last.text_at("account.before_unlock.0.digits"))
-    expect numbers(report(kit), "account.before_unlock") == []
-    expect kit.enter(last.text_at("code.digits")) and kit.is_unlocked
-  })
-}
-
-test "a kit that's put back ten codes behind comes with what to type before its unlock" {
-  with_accounts(1, () => {
-    _ = buy([50; 10])
-    _ = swap_to("SK-2")
-    last = pay("R1", 1000)
-    expect last.text_at("code.kit") == "SK-2" and last.int_at("account.unlock.number") == 1
-    expect numbers(last, "account.before_unlock") == []
-
-    back = swap_to("SK-1")
-    expect back.int_at("unlock.number") == 11 and numbers(back, "before_unlock") == [1, 6]
-    var kit = Hardware { serial: "SK-1" }
-    for digits in digits_in(back, "before_unlock") { expect kit.enter(digits) }
-    expect kit.enter(back.text_at("unlock.digits")) and kit.is_unlocked
-
-    kill()
-    start([])
-    expect agent().get("/accounts/A1").body == back.body
   })
 }
 

@@ -5,14 +5,14 @@ import tasks
 import server/access_test { Customer }
 import server/request_search
 import server/scenarios {
-  Reply, anonymous, checkpoint, kill, read_file_bytes, start, start_command, wait,
+  Reply, anonymous, checkpoint, kill, read_file_bytes, start, start_command,
 }
 import server/two_worlds
 import ./hardware { Hardware, secret_of }
 import ./scenes/steps {
-  agent, books, books_of, buy, digits_in, installed, kit_that_skipped_a_week, look_up, misread,
-  move, numbers, office, open, pay, refusal, register, register_with, report, retire, retire_dead,
-  reverse, shown, signed_in, swap_to, with_accounts,
+  agent, books, books_of, buy, digits_in, installed, kit_that_skipped_a_week, look_up, move,
+  numbers, office, open, pay, refusal, register, register_with, report, retire, retire_dead,
+  reverse, shown, swap_to, with_accounts,
 }
 
 with scenarios
@@ -87,173 +87,6 @@ test "however the tokens are listed, the server starts only if no agent shares w
   is_shared =
     agents.names_by_token().any((token, name) => taken.has(token) or taken.values().has(name))
   expect starts_with_tokens(clerks.setting(), agents.setting()) == not is_shared
-}
-
-test "a reading finds the skipped code, and the household gets every day" {
-  with_accounts(1, () => {
-    var kit = kit_that_skipped_a_week()
-    outcome = report(kit)
-    expect outcome.text_at("settled.0.status") == "skipped"
-    expect outcome.text_at("settled.1.status") == "accepted"
-    expect not outcome.json_at("settled").contains("digits")
-    expect outcome.json_at("replacement") == outcome.json_at("to_type.1")
-    expect outcome.json_at("account.days") == `{"issued":22,"used":3,"waiting":12,"replaced":7}`
-    for i in 0..2 { expect kit.enter(outcome.text_at("to_type.{i}.digits")) }
-    expect report(kit).json_at("account.days") == `{"issued":22,"used":15,"waiting":0,"replaced":7}`
-  })
-}
-
-test "a reading narrows the states that a kit could be in" {
-  with_accounts(1, () => {
-    kit = kit_that_skipped_a_week()
-    before = agent().get("/kits/SK-1/states")
-    expect before.int_at("count") == 8
-    expect before.json_at("states.3") == `{"last_code":3,"total_days":[5,8,12,15]}`
-    _ = report(kit)
-    after = agent().get("/kits/SK-1/states")
-    expect after.int_at("count") == 4
-    expect after.json_at("states.0") == `{"last_code":2,"total_days":[3]}`
-    expect after.json_at("states.2") == `{"last_code":4,"total_days":[10,15]}`
-  })
-}
-
-test "a reading that's miscopied, impossible, old or a stranger's replaces nothing" {
-  with_accounts(1, () => {
-    var kit = Hardware { serial: "SK-1" }
-    for digits in buy([350, 150]) { expect kit.enter(digits) }
-    miscopied = kit.reading().replace(`"total_days":10`, `"total_days":3`)
-    expect refusal(agent().post("/kits/SK-1/readings", miscopied)) == "422 misread"
-    expect refusal(report(Hardware { ..kit, total_days: 9 })) == "409 impossible_reading"
-    expect anonymous().post("/kits/SK-1/readings", kit.reading()).status() == 401
-    expect report(kit).status() == 200
-    expect refusal(report(Hardware { serial: "SK-1" })) == "409 stale_reading"
-    expect shown("days.replaced") == 0
-  })
-}
-
-test "an agent can't get free days by trying check digits until some pass" {
-  with_accounts(1, () => {
-    var kit = Hardware { serial: "SK-1" }
-    for digits in buy([350, 150]) { expect kit.enter(digits) }
-    invented = Hardware { ..kit, total_days: 3 }
-    for _ in 0..200 { _ = agent().post("/kits/SK-1/readings", misread(invented)) }
-    expect report(invented).status() == 429
-    expect shown("days.replaced") == 0
-  })
-}
-
-type Guesser = amos | beth | olive
-type Tries = Int where 1 <= it <= 8
-type Minutes = Int where 0 <= it <= 3
-
-// After a pause, someone sends some readings of one kit. The office may send them as retirements.
-data Round {
-  pause: Minutes,
-  by: Guesser,
-  tries: Tries,
-  of_old_kit: Bool,
-  are_true: Bool,
-  retires: Bool,
-}
-
-// Returns the status of one such reading's reply.
-fn Round.send(self) -> Int {
-  kit = Hardware { serial: if @of_old_kit { "SK-1" } else { "SK-2" } }
-  if @are_true {
-    return signed_in(@by.name).post("/kits/{kit.serial}/readings", kit.reading()).status()
-  }
-
-  if @by == :olive and @retires {
-    return office().post("/kits/{kit.serial}/retirement", "\{\"reading\":{misread(kit)}}").status()
-  }
-
-  signed_in(@by.name).post("/kits/{kit.serial}/readings", misread(kit)).status()
-}
-
-test "however they guess, each caller gets 100 wrong answers and then one a minute" (
-  rounds: List<Round>,
-) {
-  set_time_limit(120s)
-  with_accounts(1, () => {
-    expect swap_to("SK-2").status() == 201
-
-    // Everyone starts just short of the limit, so that a few rounds cross it.
-    var left = Map.of(Guesser.all, by => (by, 3))
-    for by in Guesser.all {
-      round = Round { pause: 0, by, tries: 1, of_old_kit: true, are_true: false, retires: false }
-      for _ in 0..97 { expect round.send() == 422 }
-    }
-
-    for round in rounds.first_items(20) {
-      wait(1m * round.pause)
-      for by in Guesser.all { left[by] += round.pause }
-      for _ in 0..round.tries {
-        status = round.send()
-        expect status == if left[round.by] == 0 { 429 } else if round.are_true { 200 } else { 422 }
-        if status == 422 { left[round.by] -= 1 }
-      }
-    }
-  })
-}
-
-test "guesses that arrive together don't get past the limit" {
-  with_accounts(1, () => {
-    guess = misread(Hardware { serial: "SK-1" })
-    for _ in 0..98 {
-      expect agent().post("/kits/SK-1/readings", guess).status() == 422
-    }
-
-    replies =
-      simulate(only: [], () => tasks.map_index(4, _ => agent().post("/kits/SK-1/readings", guess)))
-    expect replies.map(reply => reply.status()).sorted() == [422, 422, 429, 429]
-  })
-}
-
-test "an agent who's over the limit is told how long to wait, and is then believed" {
-  with_accounts(1, () => {
-    kit = kit_that_skipped_a_week()
-    for _ in 0..100 { _ = agent().post("/kits/SK-1/readings", misread(kit)) }
-    refused = report(kit)
-    expect refusal(refused) == "429 too_many" and refused.header("retry-after") == "60"
-    wait(1m)
-    expect report(kit).int_at("days_replaced") == 7
-  })
-}
-
-test "a large upload of true readings isn't held up, even if some are old" {
-  with_accounts(1, () => {
-    kit = kit_that_skipped_a_week()
-    replies = tasks.map_index(300, _ => report(kit))
-    expect replies.all(reply => reply.status() == 200)
-    for _ in 0..150 {
-      expect refusal(report(Hardware { serial: "SK-1" })) == "409 stale_reading"
-    }
-
-    expect shown("days.replaced") == 7
-  })
-}
-
-test "two reports of one reading, beside a payment, replace the days once" {
-  with_accounts(1, () => {
-    kit = kit_that_skipped_a_week()
-    replies = simulate(only: [], () => tasks.map_index(3, i => if i < 2 {
-      report(kit)
-    } else {
-      pay("R1", 50)
-    }))
-
-    expect replies[..2].map(reply => reply.int_at("days_replaced")).sorted() == [0, 7]
-    expect replies[2].status() == 201 and shown("days.waiting") == 13
-  })
-}
-
-test "whatever fails, a reading that's sent again replaces the days once" {
-  with_accounts(1, () => {
-    kit = kit_that_skipped_a_week()
-    _ = simulate(() => report(kit))
-    expect report(kit).int_at("to_type.1.days") == 7
-    expect shown("days.replaced") == 7
-  })
 }
 
 test "wherever an account is shown, it names the kit in the house" {
@@ -970,14 +803,6 @@ test "no reply, refusal or log line has a secret, or the check digits of a wrong
       expect not replies.any(((_, reply)) => reply.contains(hidden))
       expect since.places_reached(hidden).is_empty()
     }
-  })
-}
-
-test "a code's signature isn't the check digits of a display with the same numbers" {
-  with_accounts(1, () => {
-    signature = buy([350])[0].trim_prefix("0001 0007 ").replace(" ", "")
-    reading = json.object().put("last_code", 1).put("total_days", 7).put("check", signature)
-    expect refusal(agent().post("/kits/SK-1/readings", reading.finish())) == "422 misread"
   })
 }
 

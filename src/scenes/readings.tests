@@ -1,0 +1,72 @@
+// Readings of a kit's display, and the states that it could be in.
+import tasks
+import server/scenarios { anonymous }
+import /src/hardware { Hardware }
+import ./steps { agent, buy, kit_that_skipped_a_week, pay, refusal, report, shown, with_accounts }
+
+with scenarios
+
+test "a reading finds the skipped code, and the household gets every day" {
+  with_accounts(1, () => {
+    var kit = kit_that_skipped_a_week()
+    outcome = report(kit)
+    expect outcome.text_at("settled.0.status") == "skipped"
+    expect outcome.text_at("settled.1.status") == "accepted"
+    expect not outcome.json_at("settled").contains("digits")
+    expect outcome.json_at("replacement") == outcome.json_at("to_type.1")
+    expect outcome.json_at("account.days") == `{"issued":22,"used":3,"waiting":12,"replaced":7}`
+    for i in 0..2 { expect kit.enter(outcome.text_at("to_type.{i}.digits")) }
+    expect report(kit).json_at("account.days") == `{"issued":22,"used":15,"waiting":0,"replaced":7}`
+  })
+}
+
+test "a reading narrows the states that a kit could be in" {
+  with_accounts(1, () => {
+    kit = kit_that_skipped_a_week()
+    before = agent().get("/kits/SK-1/states")
+    expect before.int_at("count") == 8
+    expect before.json_at("states.3") == `{"last_code":3,"total_days":[5,8,12,15]}`
+    _ = report(kit)
+    after = agent().get("/kits/SK-1/states")
+    expect after.int_at("count") == 4
+    expect after.json_at("states.0") == `{"last_code":2,"total_days":[3]}`
+    expect after.json_at("states.2") == `{"last_code":4,"total_days":[10,15]}`
+  })
+}
+
+test "a reading that's miscopied, impossible, old or a stranger's replaces nothing" {
+  with_accounts(1, () => {
+    var kit = Hardware { serial: "SK-1" }
+    for digits in buy([350, 150]) { expect kit.enter(digits) }
+    miscopied = kit.reading().replace(`"total_days":10`, `"total_days":3`)
+    expect refusal(agent().post("/kits/SK-1/readings", miscopied)) == "422 misread"
+    expect refusal(report(Hardware { ..kit, total_days: 9 })) == "409 impossible_reading"
+    expect anonymous().post("/kits/SK-1/readings", kit.reading()).status() == 401
+    expect report(kit).status() == 200
+    expect refusal(report(Hardware { serial: "SK-1" })) == "409 stale_reading"
+    expect shown("days.replaced") == 0
+  })
+}
+
+test "two reports of one reading, beside a payment, replace the days once" {
+  with_accounts(1, () => {
+    kit = kit_that_skipped_a_week()
+    replies = simulate(only: [], () => tasks.map_index(3, i => if i < 2 {
+      report(kit)
+    } else {
+      pay("R1", 50)
+    }))
+
+    expect replies[..2].map(reply => reply.int_at("days_replaced")).sorted() == [0, 7]
+    expect replies[2].status() == 201 and shown("days.waiting") == 13
+  })
+}
+
+test "whatever fails, a reading that's sent again replaces the days once" {
+  with_accounts(1, () => {
+    kit = kit_that_skipped_a_week()
+    _ = simulate(() => report(kit))
+    expect report(kit).int_at("to_type.1.days") == 7
+    expect shown("days.replaced") == 7
+  })
+}

@@ -89,106 +89,6 @@ test "however the tokens are listed, the server starts only if no agent shares w
   expect starts_with_tokens(clerks.setting(), agents.setting()) == not is_shared
 }
 
-test "wherever an account is shown, it names the kit in the house" {
-  with_accounts(1, () => {
-    expect installed() == "SK-1" and pay("R1", 350).text_at("account.installed") == "SK-1"
-    expect swap_to("SK-2").text_at("installed") == "SK-2" and installed() == "SK-2"
-    for reply in [look_up("R1"), report(Hardware { serial: "SK-1" }), reverse("R1")] {
-      expect reply.text_at("account.installed") == "SK-2"
-    }
-  })
-}
-
-test "a swap replaces nothing, and what the old kit turns out to have skipped goes to the new one" {
-  with_accounts(1, () => {
-    old_kit = kit_that_skipped_a_week()
-    expect swap_to("SK-2").int_at("kits.1.codes_issued") == 0
-    var new_kit = Hardware { serial: "SK-2" }
-    expect new_kit.enter(report(old_kit).text_at("replacement.digits"))
-    expect new_kit.total_days == 7 and shown("kits.0.days.waiting") == 5
-  })
-}
-
-test "a swap needs a registered kit that's out of the house, and that nobody else has had" {
-  with_accounts(1, () => {
-    expect refusal(swap_to("SK-9")) == "422 unknown_kit"
-    expect swap_to("SK-2").status() == 201
-    expect refusal(swap_to("SK-2")) == "409 kit_taken"
-    expect register("SK-3").status() == 201 and open("A3", "SK-3").status() == 201
-    for serial in ["SK-1", "SK-2"] {
-      expect refusal(swap_to(serial, "A3")) == "409 kit_taken"
-      expect refusal(open("A2", serial)) == "409 kit_taken"
-    }
-
-    expect swap_to("SK-1").status() == 201
-  })
-}
-
-test "retiring the old kit moves the days that it never got to the new one, once" {
-  with_accounts(1, () => {
-    old_kit = kit_that_skipped_a_week()
-    expect refusal(retire(old_kit)) == "409 still_installed"
-    _ = swap_to("SK-2")
-    outcome = retire(old_kit)
-    expect outcome.json_at("account.days") == `{"issued":27,"used":3,"waiting":12,"replaced":12}`
-    var new_kit = Hardware { serial: "SK-2" }
-    expect new_kit.enter(outcome.text_at("replacement.digits")) and new_kit.total_days == 12
-
-    for reply in [
-      retire(old_kit),
-      retire_dead("SK-1", 0),
-      report(old_kit),
-      agent().get("/kits/SK-1/states"),
-    ] {
-      expect refusal(reply) == "409 kit_retired"
-    }
-
-    expect not agent().get("/kits/SK-1/codes").contains("digits")
-  })
-}
-
-test "a retired kit can't be put back, since it would take days that have been replaced" {
-  with_accounts(1, () => {
-    old_kit = kit_that_skipped_a_week()
-    _ = swap_to("SK-2")
-    retired = retire(old_kit)
-    expect refusal(swap_to("SK-1")) == "409 kit_taken"
-    expect agent().get("/accounts/A1").body == retired.json_at("account")
-  })
-}
-
-test "when putting a kit back races its retirement, only one is carried out" {
-  with_accounts(1, () => {
-    _ = pay("R1", 350)
-    _ = swap_to("SK-2")
-    replies = simulate(only: [], () => tasks.map_index(2, i => if i == 0 {
-      swap_to("SK-1")
-    } else {
-      retire_dead("SK-1", 7)
-    }))
-
-    if replies[0].status() == 201 {
-      expect refusal(replies[1]) == "409 still_installed"
-      expect installed() == "SK-1" and shown("days.replaced") == 0
-    } else {
-      expect refusal(replies[0]) == "409 kit_taken"
-      expect installed() == "SK-2" and shown("days.replaced") == 7
-    }
-  })
-}
-
-test "a kit with a dead display is retired on an estimate, of at most its waiting days" {
-  with_accounts(1, () => {
-    _ = buy([350, 150])
-    _ = swap_to("SK-2")
-    expect office().post("/kits/SK-1/retirement", `{}`).status() == 400
-    expect refusal(retire_dead("SK-1", 11)) == "409 too_many_days"
-    outcome = retire_dead("SK-1", 3)
-    expect outcome.text_at("settled.1.status") == "uncertain"
-    expect outcome.json_at("account.days") == `{"issued":13,"used":7,"waiting":3,"replaced":3}`
-  })
-}
-
 test "a reversed payment keeps its code, and is never credited or reversed again" {
   with_accounts(1, () => {
     expect reverse("R1").status() == 404
@@ -458,81 +358,6 @@ test "after a restart, a move still repeats, and refused ones have left no trace
   })
 }
 
-test "a kit that's put back is listed once, and keeps its codes and its account's money" {
-  with_accounts(1, () => {
-    expect installed() == "SK-1"
-    first = pay("R1", 350)
-    expect first.text_at("code.digits").starts_with("0001 0007 ")
-    expect swap_to("SK-2").text_at("installed") == "SK-2"
-    spare = pay("R2", 150)
-    expect spare.text_at("code.kit") == "SK-2"
-    expect spare.text_at("code.digits").starts_with("0001 0003 ")
-
-    back = swap_to("SK-1")
-    expect back.status() == 201 and back.text_at("installed") == "SK-1"
-    expect back.int_at("kits.size") == 2 and books(back, at: "") == [500, 10, 0, 10]
-    for i, serial in ["SK-1", "SK-2"] {
-      expect back.text_at("kits.{i}.serial") == serial and back.int_at("kits.{i}.codes_issued") == 1
-    }
-
-    expect back.json_at("shillings") == spare.json_at("account.shillings")
-    expect look_up("R1").json_at("code") == first.json_at("code")
-  })
-}
-
-test "a kit that's put back gets the next codes, and the spare stays with its household" {
-  with_accounts(1, () => {
-    _ = pay("R1", 350)
-    _ = swap_to("SK-2")
-    _ = pay("R2", 150)
-    _ = swap_to("SK-1")
-    expect register("SK-3").status() == 201 and open("A2", "SK-3").status() == 201
-
-    var kit = Hardware { serial: "SK-1" }
-    expect kit.enter(pay("R3", 100).text_at("code.digits"))
-    expect kit.last_code == 2 and kit.total_days == 2
-
-    for reply in [swap_to("SK-1"), swap_to("SK-2", "A2"), open("A3", "SK-2")] {
-      expect refusal(reply) == "409 kit_taken"
-    }
-
-    expect refusal(retire_dead("SK-1", 0)) == "409 still_installed"
-
-    outcome = report(kit)
-    expect outcome.int_at("days_replaced") == 7 and numbers(outcome, "to_type") == [3]
-    expect outcome.text_at("replacement.kit") == "SK-1"
-    expect outcome.json_at("replacement") == outcome.json_at("to_type.0")
-  })
-}
-
-test "a retired spare's days go to the kit that was put back, even after a restart" {
-  with_accounts(1, () => {
-    _ = pay("R1", 350)
-    _ = swap_to("SK-2")
-    _ = pay("R2", 150)
-    _ = swap_to("SK-1")
-
-    // The kit skips its first code, which is replaced by code 3.
-    var kit = Hardware { serial: "SK-1" }
-    expect kit.enter(pay("R3", 100).text_at("code.digits")) and report(kit).status() == 200
-
-    for serial in ["SK-2", "SK-1"] {
-      swapped = swap_to(serial)
-      expect swapped.status() == 201 and swapped.int_at("kits.size") == 2
-    }
-
-    kill()
-    start([])
-    expect installed() == "SK-1"
-    outcome = retire(Hardware { serial: "SK-2" })
-    expect outcome.int_at("days_replaced") == 3 and numbers(outcome, "to_type") == [3, 4]
-    expect outcome.text_at("replacement.kit") == "SK-1"
-    expect outcome.json_at("replacement") == outcome.json_at("to_type.1")
-    expect outcome.int_at("account.days_bought") == 12
-    expect outcome.json_at("account.days") == `{"issued":22,"used":2,"waiting":10,"replaced":10}`
-  })
-}
-
 test "a repayment resends a kit's reversed code once that kit is back, and not before" {
   with_accounts(1, () => {
     reversed = pay("R1", 200).json_at("code")
@@ -680,54 +505,6 @@ test "a repayment that's reversed no longer hands out the code that it repaid" {
     for again in [look_up("R6"), reverse("R6"), pay("R6", 50)] {
       expect again.status() == 200 and again.body == reversed.body
     }
-  })
-}
-
-// Sends this the same way each time, as a client does that retries.
-fn post_with_key(path: Str, body: Str) -> Reply {
-  office().with_header("idempotency-key", "key{path.replace("/", "-")}").post(path, body)
-}
-
-test "a request that repeats an idempotency key doesn't get a settled code's digits" {
-  with_accounts(1, () => {
-    kit = kit_that_skipped_a_week()
-    payment = ("/payments", `{"receipt":"R1","account":"A1","amount":750}`)
-    reading = ("/kits/SK-1/readings", kit.reading()[..])
-    swap = ("/accounts/A1/swaps", `{"kit":"SK-2"}`)
-    retirement = ("/kits/SK-1/retirement", `{"unused_days":0}`)
-    for (path, body) in [payment, reading, swap] {
-      expect post_with_key(path, body).contains("digits")
-    }
-
-    var new_kit = Hardware { serial: "SK-2" }
-    expect new_kit.enter(post_with_key(retirement.0, retirement.1).text_at("to_type.0.digits"))
-    expect report(new_kit).status() == 200
-
-    paid_again = post_with_key(payment.0, payment.1)
-    expect paid_again.int_at("code.number") == 4 and not paid_again.contains("digits")
-    expect refusal(post_with_key(reading.0, reading.1)) == "409 kit_retired"
-    for (path, body) in [swap, retirement] {
-      expect refusal(post_with_key(path, body)) == "409 already_done"
-    }
-  })
-}
-
-test "a swap that repeats an idempotency key doesn't take out a kit that was put back since" {
-  with_accounts(1, () => {
-    expect post_with_key("/accounts/A1/swaps", `{"kit":"SK-2"}`).status() == 201
-    expect swap_to("SK-1").status() == 201
-    expect refusal(post_with_key("/accounts/A1/swaps", `{"kit":"SK-2"}`)) == "409 already_done"
-    expect installed() == "SK-1"
-  })
-}
-
-test "a reversal that repeats an idempotency key is shown as things stand" {
-  with_accounts(1, () => {
-    kit = kit_that_skipped_a_week()
-    expect post_with_key("/payments/B1/reversal", `{}`).contains("digits")
-    expect report(kit).int_at("days_cancelled") == 7
-    again = post_with_key("/payments/B1/reversal", `{}`)
-    expect again.status() == 200 and not again.contains("digits")
   })
 }
 

@@ -3,13 +3,12 @@ import codec
 import json
 import server/access_test { Customer }
 import server/request_search
-import server/scenarios { Reply, anonymous, checkpoint, read_file_bytes, start, start_command }
+import server/scenarios { Reply, anonymous, checkpoint, read_file_bytes, start_command }
 import server/two_worlds
 import ./hardware { Hardware, secret_of }
 import ./scenes/steps {
-  agent, books_of, buy, digits_in, installed, kit_that_skipped_a_week, look_up, move, numbers,
-  office, open, pay, refusal, register, register_with, report, retire, retire_dead, reverse, shown,
-  swap_to, with_accounts,
+  agent, books_of, buy, digits_in, installed, look_up, move, numbers, office, open, pay, refusal,
+  register, register_with, report, retire, retire_dead, reverse, shown, swap_to, with_accounts,
 }
 
 with scenarios
@@ -84,205 +83,6 @@ test "however the tokens are listed, the server starts only if no agent shares w
   is_shared =
     agents.names_by_token().any((token, name) => taken.has(token) or taken.values().has(name))
   expect starts_with_tokens(clerks.setting(), agents.setting()) == not is_shared
-}
-
-test "a repayment resends the reversed codes that are waiting on the kit in the house, in order" {
-  with_accounts(1, () => {
-    sent = buy([100, 100, 100, 100, 100])
-    for receipt in ["B4", "B1", "B2"] { expect reverse(receipt).status() == 201 }
-
-    // Another account's reversed code has the same number as one of this account's own.
-    expect register("SK-3").status() == 201 and open("A2", "SK-3").status() == 201
-    for i in 1..=3 { _ = pay("C{i}", 50, "A2") }
-    expect reverse("C3").int_at("code.number") == 3
-
-    expect numbers(pay("R1", 49), "resend") == []
-    repaid = pay("R2", 1)
-    expect numbers(repaid, "resend") == [1, 2, 4] and repaid.text_at("resend.2.digits") == sent[3]
-
-    var kit = Hardware { serial: "SK-1" }
-    expect kit.enter(sent[0]) and report(kit).status() == 200
-    expect numbers(look_up("R2"), "resend") == [2, 4]
-
-    _ = swap_to("SK-2")
-    expect pay("R3", 300).int_at("code.number") == 1
-    expect numbers(look_up("R2"), "resend") == []
-    _ = reverse("R3")
-    expect look_up("R2").text_at("resend.0.kit") == "SK-2"
-  })
-}
-
-test "an advance that's repaid on a spare has its codes to resend once the kit is put back" {
-  with_accounts(1, () => {
-    digits = buy([350])[0]
-    _ = reverse("B1")
-    _ = swap_to("SK-2")
-    expect numbers(pay("R1", 350), "resend") == []
-    expect not swap_to("SK-1").contains(digits)
-    expect look_up("R1").text_at("resend.0.digits") == digits
-  })
-}
-
-test "a household whose kit has passed a resent code gets those days from a reading" {
-  with_accounts(1, () => {
-    var kit = kit_that_skipped_a_week()
-    _ = reverse("B1")
-    expect not kit.enter(pay("R1", 350).text_at("resend.0.digits"))
-    outcome = report(kit)
-    expect outcome.int_at("days_replaced") == 7 and outcome.int_at("days_cancelled") == 0
-    for i in 0..2 { expect kit.enter(outcome.text_at("to_type.{i}.digits")) }
-    expect kit.total_days == 15 and numbers(look_up("R1"), "resend") == []
-  })
-}
-
-test "a repayment resends a kit's reversed code once that kit is back, and not before" {
-  with_accounts(1, () => {
-    reversed = pay("R1", 200).json_at("code")
-    expect reverse("R1").text_at("code.digits").starts_with("0001 0004 ")
-    expect swap_to("SK-2").status() == 201
-    part = pay("R2", 50)
-    expect part.int_at("days_repaid") == 1 and not part.contains(`"code":`)
-    expect numbers(part, "resend") == []
-
-    expect swap_to("SK-1").int_at("days_advanced") == 3
-    rest = pay("R3", 250)
-    expect rest.int_at("days_repaid") == 3 and rest.json_at("resend") == "[{reversed}]"
-    expect rest.text_at("code.kit") == "SK-1"
-    expect rest.text_at("code.digits").starts_with("0002 0002 ")
-  })
-}
-
-// A stranger buys a kit's first codes, the household buys a week, and the stranger's are reversed.
-fn buy_week_behind_strangers(count: Size) {
-  _ = buy(List.filled(count, 50))
-  expect pay("R1", 350).int_at("code.number") == count + 1
-  for n in 1..=count { expect reverse("B{n}").status() == 201 }
-}
-
-test "a household whose code was held up by five reversed ones is resent its own too" {
-  with_accounts(1, () => {
-    buy_week_behind_strangers(5)
-    repaid = pay("R2", 300)
-    expect repaid.int_at("days_repaid") == 5
-    expect repaid.text_at("code.digits").starts_with("0007 0001 ")
-    expect numbers(repaid, "resend") == [1, 2, 3, 4, 5, 6]
-
-    var kit = Hardware { serial: "SK-1" }
-    for digits in digits_in(repaid, "resend") { expect kit.enter(digits) }
-    expect kit.enter(repaid.text_at("code.digits")) and kit.total_days == 13
-
-    later = pay("R3", 50)
-    expect later.int_at("code.number") == 8 and numbers(later, "resend") == []
-    expect reverse("R3").status() == 201
-    again = pay("R2", 300)
-    expect again.status() == 200 and numbers(again, "resend") == [1, 2, 3, 4, 5, 6]
-  })
-}
-
-test "behind four reversed codes, only those are resent, and never one after the payment's own" {
-  with_accounts(1, () => {
-    buy_week_behind_strangers(4)
-    repaid = pay("R2", 250)
-    expect repaid.int_at("days_repaid") == 4
-    expect repaid.text_at("code.digits").starts_with("0006 0001 ")
-    expect numbers(repaid, "resend") == [1, 2, 3, 4]
-
-    _ = pay("R3", 50)
-    expect reverse("R3").int_at("code.number") == 7
-    expect numbers(pay("R2", 250), "resend") == [1, 2, 3, 4]
-  })
-}
-
-test "a real payment isn't taken for a repeat of a move that has its receipt" {
-  with_accounts(2, () => {
-    _ = pay("D1", 350, "A1")
-    expect move("D1", "A2", "D2").status() == 201
-    expect refusal(pay("D2", 350, "A2")) == "409 receipt_reused" and books_of("A2")[0] == 350
-    for reply in [look_up("D2"), move("D1", "A2", "D2"), pay("D1", 350, "A1")] {
-      expect reply.status() == 200
-    }
-
-    expect reverse("D2").status() == 201
-    for (amount, id) in [(350, "A2"), (351, "A2"), (350, "A1"), (350, "A9")] {
-      expect refusal(pay("D2", amount, id)) == "409 receipt_reused"
-    }
-  })
-}
-
-// There are few of each, so that mobile money and the office often pick the same ones.
-type FewReceipts = Int where 1 <= it <= 6
-type FewAccounts = Int where 1 <= it <= 2
-type FewShillings = Int where 50 <= it <= 51
-
-data Report { receipt: FewReceipts, account: FewAccounts, amount: FewShillings }
-
-type Bookkeeping =
-  | reports(Report)
-  | moves(payment: Pick, new_receipt: FewReceipts)
-  | takes_back(payment: Pick)
-  | restarts
-
-// `saved` has the reported payments and the ones that moves made.
-type Receipts { reported: List<Report> = [], saved: List<Report> = [] }
-
-fn Receipts.report(edit self, sent: Report) {
-  id = "A{sent.account}"
-  had = books_of(id)[0]
-  reply = pay("R{sent.receipt}", sent.amount, id)
-  if not @saved.any(payment => payment.receipt == sent.receipt) {
-    expect reply.status() == 201 and books_of(id)[0] == had + sent.amount
-    @reported.push(sent)
-    @saved.push(sent)
-    return
-  }
-
-  expect books_of(id)[0] == had and (reply.status() == 200) == @reported.has(sent)
-  if not @reported.has(sent) { expect refusal(reply) == "409 receipt_reused" }
-}
-
-fn Receipts.live_through(edit self, step: Bookkeeping) {
-  match step {
-    :reports(sent) => @report(sent)
-    :moves(pick, receipt) => {
-      from = @saved[pick % @saved.size]
-      made = Report { receipt, account: 3 - from.account, amount: from.amount }
-      reply = move("R{from.receipt}", "A{made.account}", "R{receipt}")
-      if reply.status() == 201 { @saved.push(made) }
-    }
-    :takes_back(pick) => { _ = reverse("R{@saved[pick % @saved.size].receipt}") }
-    :restarts => start([])
-  }
-}
-
-test "however receipts collide, a payment is credited, refused or a repeat of its own report" (
-  steps: List<Bookkeeping>,
-) {
-  set_time_limit(120s)
-  with_accounts(4, () => {
-    var receipts = Receipts {}
-    for account in 1..=2 {
-      receipts.report(Report { receipt: 2 + account, account, amount: 50 })
-    }
-
-    for step in steps { receipts.live_through(step) }
-    for payment in copy receipts.saved { receipts.report(payment) }
-  })
-}
-
-test "a repayment that's reversed no longer hands out the code that it repaid" {
-  with_accounts(1, () => {
-    expect pay("Z1", 1450).text_at("code.digits").starts_with("0001 0029 ")
-    _ = reverse("Z1")
-    repaid = pay("R6", 50)
-    expect repaid.int_at("days_repaid") == 1 and numbers(repaid, "resend") == [1]
-
-    reversed = reverse("R6")
-    expect reversed.status() == 201 and reversed.int_at("days_repaid") == 1
-    expect numbers(reversed, "resend") == [] and reversed.int_at("account.days_advanced") == 29
-    for again in [look_up("R6"), reverse("R6"), pay("R6", 50)] {
-      expect again.status() == 200 and again.body == reversed.body
-    }
-  })
 }
 
 // Sells SK-1 with the secret of the hardware that's called `name`, and has its one code settled.

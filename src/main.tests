@@ -9,7 +9,7 @@ pub fn with_server(scene: fn()) { with_server_on([], scene) }
 
 pub fn with_server_on(files: [(Str, [u8])], scene: fn()) {
   tokens = [
-    "OFFICE_TOKENS=olive:olive-0123456789abcdef",
+    "OFFICE_TOKENS=olive:olive-0123456789abcdef,omar:omar-0123456789abcdef",
     "AGENT_TOKENS=amos:amos-0123456789abcdef,beth:beth-0123456789abcdef",
   ]
 

@@ -1,15 +1,15 @@
 // Requests that repeat an idempotency key.
-import server/scenarios { Reply }
+import server/scenarios { Reply, wait }
 import /src/hardware { Hardware }
 import ./steps {
-  installed, kit_that_skipped_a_week, office, refusal, report, swap_to, with_accounts,
+  installed, kit_that_skipped_a_week, refusal, report, signed_in, swap_to, with_accounts,
 }
 
 with scenarios
 
 // Sends this the same way each time, as a client does that retries.
-fn post_with_key(path: Str, body: Str) -> Reply {
-  office().with_header("idempotency-key", "key{path.replace("/", "-")}").post(path, body)
+fn post_with_key(path: Str, body: Str, clerk: Str = "olive") -> Reply {
+  signed_in(clerk).with_header("idempotency-key", "key{path.replace("/", "-")}").post(path, body)
 }
 
 test "a request that repeats an idempotency key doesn't get a settled code's digits" {
@@ -42,6 +42,22 @@ test "a swap that repeats an idempotency key doesn't take out a kit that was put
     expect swap_to("SK-1").status() == 201
     expect refusal(post_with_key("/accounts/A1/swaps", `{"kit":"SK-2"}`)) == "409 already_done"
     expect installed() == "SK-1"
+  })
+}
+
+test "a swap's idempotency key only stops the same clerk, and only for a day" {
+  (clerk, later, is_stopped) =
+    each(("olive", 0h, true), ("olive", 23h, true), ("olive", 25h, false), ("omar", 0h, false))
+  with_accounts(2, () => {
+    (path, body) = ("/accounts/A1/swaps", `{"kit":"SK-3"}`)
+    expect post_with_key(path, body).status() == 201 and swap_to("SK-1").status() == 201
+    wait(later)
+    again = post_with_key(path, body, clerk)
+    if is_stopped {
+      expect refusal(again) == "409 already_done" and installed() == "SK-1"
+    } else {
+      expect again.status() == 201 and installed() == "SK-3"
+    }
   })
 }
 

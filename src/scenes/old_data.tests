@@ -5,8 +5,8 @@ import ./steps { books, books_of, installed, look_up, pay, refusal, reverse, swa
 
 with scenarios
 
-// Each folder has what the last release before some change saved. The zeros at the end of its
-// journal are left out.
+// Each folder has what a release from just before or after some change saved. The zeros at the end
+// of its journal are left out.
 const old_data = embed "../../test/old_data/"
 
 fn with_data_from(folder: Str, scene: fn()) {
@@ -32,6 +32,17 @@ test "a kit that was swapped out before kits could be put back can be put back" 
     back = swap_to("SK-1")
     expect back.status() == 201 and back.text_at("installed") == "SK-1"
     expect look_up("R1").text_at("code.digits") == "0001 0007 2877 6916"
+  })
+}
+
+test "the newest kit is in the house, whether an earlier release swapped it in or put it back" {
+  // A1 was swapped from SK-1 to SK-3, back to SK-1 and to SK-3 again. A2 went from SK-2 to SK-4.
+  with_data_from("after_put_back", () => {
+    for (id, first, newest) in [("A1", "SK-1", "SK-3"), ("A2", "SK-2", "SK-4")] {
+      expect pay("R-{id}", 100, id).text_at("code.kit") == newest
+      expect refusal(swap_to(newest, id)) == "409 kit_taken"
+      expect swap_to(first, id).text_at("installed") == first
+    }
   })
 }
 

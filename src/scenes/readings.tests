@@ -2,7 +2,9 @@
 import tasks
 import server/scenarios { anonymous }
 import /src/hardware { Hardware }
-import ./steps { agent, buy, kit_that_skipped_a_week, pay, refusal, report, shown, with_accounts }
+import ./steps {
+  agent, buy, kit_that_skipped_a_week, pay, refusal, report, retire_dead, shown, with_accounts,
+}
 
 with scenarios
 
@@ -31,6 +33,36 @@ test "a reading narrows the states that a kit could be in" {
     expect after.int_at("count") == 4
     expect after.json_at("states.0") == `{"last_code":2,"total_days":[3]}`
     expect after.json_at("states.2") == `{"last_code":4,"total_days":[10,15]}`
+  })
+}
+
+test "the states are listed a page at a time, and each page counts them all" {
+  with_accounts(2, () => {
+    _ = buy([350, 150, 250])
+    first = agent().get("/kits/SK-1/states?limit=2")
+    expect first.int_at("count") == 8 and first.int_at("next") == 2
+    expect first.json_at("states")
+      == `[{"last_code":0,"total_days":[0]},{"last_code":1,"total_days":[7]}]`
+
+    last = agent().get("/kits/SK-1/states?from=2&limit=2")
+    expect last.int_at("count") == 8 and not last.contains(`"next"`)
+    expect last.json_at("states")
+      == `[{"last_code":2,"total_days":[3,10]},{"last_code":3,"total_days":[5,8,12,15]}]`
+
+    expect agent().get("/kits/SK-1/states?from=9").json_at("states") == "[]"
+    for list in ["states", "codes"] {
+      for limit in [0, 201] {
+        expect agent().get("/kits/SK-1/{list}?limit={limit}").status() == 400
+      }
+    }
+  })
+}
+
+test "a kit that isn't sold has no readings or states, and can't be retired" {
+  with_accounts(2, () => {
+    expect report(Hardware { serial: "SK-3" }).status() == 404
+    expect agent().get("/kits/SK-3/states").status() == 404
+    expect retire_dead("SK-3", 0).status() == 404
   })
 }
 

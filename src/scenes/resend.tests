@@ -130,3 +130,20 @@ test "behind four reversed codes, only those are resent, and never one after the
     expect numbers(pay("R2", 250), "resend") == [1, 2, 3, 4]
   })
 }
+
+test "a payment that repays nothing resends nothing, so its code can skip one that was held up" {
+  with_accounts(2, () => {
+    buy_week_behind_strangers(5)
+    repaid = pay("R2", 250)
+    expect not repaid.contains(`"code":`) and numbers(repaid, "resend") == [1, 2, 3, 4, 5, 6]
+    later = pay("R3", 50)
+    expect later.int_at("code.number") == 7 and numbers(later, "resend") == []
+
+    var kit = Hardware { serial: "SK-1" }
+    for digits in digits_in(repaid, "resend")[..5] { expect kit.enter(digits) }
+    expect kit.enter(later.text_at("code.digits")) and kit.last_code == 7 and kit.total_days == 6
+    settlement = report(kit)
+    expect settlement.int_at("days_replaced") == 7
+    expect settlement.text_at("replacement.digits").starts_with("0008 0007 ")
+  })
+}

@@ -3,8 +3,8 @@ import tasks
 import server/scenarios { kill, start }
 import /src/hardware { Hardware }
 import ./steps {
-  agent, buy, installed, kit_that_skipped_a_week, numbers, office, pay, refusal, report, retire,
-  retire_dead, shown, swap_to, with_accounts,
+  agent, buy, installed, kit_that_skipped_a_week, misread, numbers, office, pay, refusal, report,
+  retire, retire_dead, shown, swap_to, with_accounts,
 }
 
 with scenarios
@@ -41,6 +41,15 @@ test "a kit with a dead display is retired on an estimate, of at most its waitin
     outcome = retire_dead("SK-1", 3)
     expect outcome.text_at("settled.1.status") == "uncertain"
     expect outcome.json_at("account.days") == `{"issued":13,"used":7,"waiting":3,"replaced":3}`
+  })
+}
+
+test "a retirement's body and check digits are refused before a kit that's still installed is" {
+  with_accounts(2, () => {
+    (kit, path) = (Hardware { serial: "SK-1" }, "/kits/SK-1/retirement")
+    expect office().post(path, "\{\"reading\":{kit.reading()},\"unused_days\":0}").status() == 400
+    expect refusal(office().post(path, "\{\"reading\":{misread(kit)}}")) == "422 misread"
+    expect refusal(retire_dead("SK-1", 99)) == "409 still_installed"
   })
 }
 

@@ -1,7 +1,7 @@
 // Registering a kit, and selling it.
 import server/scenarios { kill, start }
 import /src/main { with_server }
-import ./steps { agent, open, refusal, register, register_with, with_accounts }
+import ./steps { agent, open, pay, refusal, register, register_with, with_accounts }
 
 with scenarios
 
@@ -47,5 +47,20 @@ test "an account needs a new id, and a registered kit that nobody has had" {
     expect agent().get("/accounts/A2").status() == 404
     expect open("A2", "SK-2").status() == 201
     expect agent().get("/accounts/A2").int_at("shillings.owed") == 1500
+  })
+}
+
+test "a plan has 1 to 3,650 days, and a day or a payment is at most 100,000,000 shillings" {
+  with_accounts(2, () => {
+    for days in [0, 3_651] { expect open("A3", "SK-3", days: days).status() == 400 }
+    for price in [0, 100_000_001] { expect open("A3", "SK-3", price).status() == 400 }
+    expect open("A3", "SK-3", 100_000_000, days: 1).status() == 201
+
+    expect pay("R1", 100_000_001, "A3").status() == 400
+    nearly = pay("R1", 99_999_999, "A3")
+    expect nearly.status() == 201 and not nearly.contains(`"code":`)
+    last = pay("R2", 1, "A3")
+    expect last.text_at("code.digits").starts_with("0001 9999 ")
+    expect last.int_at("account.days_covered_by_unlock") == 1
   })
 }

@@ -52,10 +52,9 @@ pub fn register_with(serial: Str, secret: Str) -> Reply {
 
 pub fn register(serial: Str) -> Reply { register_with(serial, codec.hex(secret_of(serial))) }
 
-// Opens an account for thirty days at 50 shillings.
-pub fn open(id: Str, serial: Str) -> Reply {
-  body = json.object().put("id", id).put("kit", serial).put("daily_price", 50).put("days", 30)
-  office().post("/accounts", body.finish())
+pub fn open(id: Str, serial: Str, daily_price: Int = 50, days: Int = 30) -> Reply {
+  body = json.object().put("id", id).put("kit", serial).put("daily_price", daily_price)
+  office().post("/accounts", body.put("days", days).finish())
 }
 
 pub fn pay(receipt: Str, amount: Int, account: Str = "A1") -> Reply {

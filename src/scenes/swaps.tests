@@ -1,10 +1,10 @@
 // Swapping in a new kit, and putting an earlier one back. unlock.tests has swaps in a paid-off
 // house.
-import server/scenarios
+import server/scenarios { kill, start }
 import /src/hardware { Hardware }
 import ./steps {
-  books, installed, kit_that_skipped_a_week, look_up, numbers, open, pay, refusal, register, report,
-  retire_dead, reverse, shown, swap_to, with_accounts,
+  agent, books, installed, kit_that_skipped_a_week, look_up, numbers, open, pay, refusal, register,
+  report, retire_dead, reverse, shown, swap_to, with_accounts,
 }
 
 with scenarios
@@ -88,5 +88,22 @@ test "a kit that's put back gets the next codes, and the spare stays with its ho
     expect outcome.int_at("days_replaced") == 7 and numbers(outcome, "to_type") == [3]
     expect outcome.text_at("replacement.kit") == "SK-1"
     expect outcome.json_at("replacement") == outcome.json_at("to_type.0")
+  })
+}
+
+test "the newest kit can be put back too, and a newer one can follow it" {
+  with_accounts(2, () => {
+    for serial in ["SK-3", "SK-1", "SK-3"] { expect swap_to(serial).status() == 201 }
+    kill()
+    start([])
+    account = agent().get("/accounts/A1")
+    expect account.text_at("installed") == "SK-3" and account.int_at("kits.size") == 2
+    expect account.text_at("kits.0.serial") == "SK-1" and account.text_at("kits.1.serial") == "SK-3"
+    paid = pay("R1", 100)
+    expect paid.text_at("code.kit") == "SK-3" and paid.int_at("code.number") == 1
+
+    expect register("SK-4").status() == 201 and swap_to("SK-4").status() == 201
+    next = pay("R2", 50)
+    expect next.text_at("code.kit") == "SK-4" and next.int_at("code.number") == 1
   })
 }

@@ -3,8 +3,8 @@ import tasks
 import server/scenarios { kill, start }
 import /src/hardware { Hardware }
 import ./steps {
-  agent, buy, digits_in, installed, kit_that_skipped_a_week, look_up, numbers, pay, report, shown,
-  swap_to, with_accounts,
+  agent, buy, digits_in, installed, kit_that_skipped_a_week, look_up, move, numbers, pay, refusal,
+  report, reverse, shown, swap_to, with_accounts,
 }
 
 with scenarios
@@ -32,6 +32,20 @@ test "a household that lost five texts and then paid off is told what to type be
     expect kit.enter(last.text_at("account.before_unlock.0.digits"))
     expect numbers(report(kit), "account.before_unlock") == []
     expect kit.enter(last.text_at("code.digits")) and kit.is_unlocked
+  })
+}
+
+test "a move that pays an account off gets the unlock, and can't be reversed in turn" {
+  with_accounts(2, () => {
+    _ = buy([50; 6], "A2")
+    _ = pay("M1", 1250)
+    reply = move("M1", "A2", "M2")
+    expect reply.text_at("moved.code.kit") == "SK-2"
+    expect reply.text_at("moved.code.digits").starts_with("0007 9999 ")
+    expect reply.int_at("moved.account.shillings.overpaid") == 50
+    expect numbers(reply, "moved.account.before_unlock") == [2]
+    expect shown("days_advanced") == 25
+    expect refusal(reverse("M2")) == "409 unlock_issued"
   })
 }
 

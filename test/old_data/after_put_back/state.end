@@ -1,0 +1,2 @@
+
+3834397874 3008 14 2 2165

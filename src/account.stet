@@ -1,7 +1,8 @@
 // One household's purchase: what they've paid, and the codes that they got for it.
 import server/store
 import ./keypad { Days, Display, Grant, max_days, window }
-import ./kit { Code, Kit, LastState, Refusal, total_replaced }
+import ./kit { Code, Kit, LastState, total_replaced }
+import ./refusal { Refusal }
 
 pub type Shillings = Int where 1 <= it <= 100_000_000
 pub type PlanDays = Int where 1 <= it <= max_days
@@ -183,7 +184,7 @@ pub fn Account.put_back(edit self, index: Size) {
     @kits == old @kits
   }
 
-  if index == @in_house() or @kits[index].is_retired { fail Refusal.kit_taken }
+  if index == @in_house() or @kits[index].is_retired { fail Refusal.cannot_put_back }
   if @is_paid_off() and not @kits[index].ends_with_unlock() {
     @kits[index].issue(Code { grant: :unlock, reason: :swap })
   }

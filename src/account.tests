@@ -100,9 +100,9 @@ test "a kit that's put back gets the next codes, until another is swapped in" {
 test "a kit can't be put back while it's in the house, or once it's retired" {
   var account = account_after([350])
   account.swap("SK-2")
-  expect account.put_back(1) fails :kit_taken
+  expect account.put_back(1) fails :cannot_put_back
   _ = account.retire(0, :unused_days(7))
-  expect account.put_back(0) fails :kit_taken
+  expect account.put_back(0) fails :cannot_put_back
   expect account.installed().serial == "SK-2"
 }
 

@@ -5,21 +5,13 @@ import server/store
 import ./fates { Fate }
 import ./keypad { Days, Display, Grant, max_days }
 import ./possible { States, can_reach }
+import ./refusal { Refusal }
 
 // Why a code was issued.
 pub type Reason = payment | replacement | swap
 pub Reason is Json
 
 pub data Code { grant: Grant, reason: Reason }
-
-pub type Refusal =
-  | stale_reading
-  | impossible_reading
-  | kit_retired
-  | kit_taken
-  | still_installed
-  | too_many_days
-  | unlock_issued
 
 // What's known of a kit as it's retired. If its display is dead, that's only the office's estimate
 // of how many of its waiting days it never got.

@@ -5,8 +5,9 @@ import server/http { Created, Reply, Request, Response, SignedIn, Staff }
 import server/verbs { Verbs }
 import /src/account { Account, Plan, PlanDays, Shillings }
 import /src/ids { AccountId, Serial }
+import /src/refusal { refused }
 import /src/state { database, State }
-import ./views { AccountView, refused }
+import ./views { AccountView }
 
 pub fn add_routes(edit router: http.Router<Text>) {
   router.write("POST /accounts", open)
@@ -21,10 +22,7 @@ fn open(caller: Staff<Text>, request: Request, new: NewAccount) -> Response {
 }
 
 pub fn open_account(edit state: State, new: NewAccount) -> AccountView {
-  if state.accounts.has(new.id) {
-    fail error.conflict("That account already exists.", code: "id_taken")
-  }
-
+  if state.accounts.has(new.id) { fail refused(:id_taken) }
   check_in_stock(state, new.kit)
   account = Account(Plan { daily_price: new.daily_price, days: new.days }, new.kit)
   state.accounts.insert(new.id, account)
@@ -85,13 +83,8 @@ spec fn may_swap(state: State, id: Str, serial: Str) -> Bool {
 
 // A kit only ever belongs to one household, since its old codes would work for the next one too.
 fn check_in_stock(state: State, serial: Str) {
-  if not state.secrets.has(serial) {
-    fail error.new(422, "That kit isn't registered.", code: "unknown_kit")
-  }
-
-  if state.account_with(serial) is not none {
-    fail error.conflict("That kit has already been installed.", code: "kit_taken")
-  }
+  if not state.secrets.has(serial) { fail refused(:unknown_kit) }
+  if state.account_with(serial) is not none { fail refused(:not_in_stock) }
 }
 
 fn show(_: SignedIn<Text>, request: Request, id: AccountId) -> AccountView {

@@ -7,6 +7,7 @@ import /src/ids { Serial }
 import /src/keypad { Secret }
 import /src/kit { Kit }
 import /src/possible { States }
+import /src/refusal { refused }
 import /src/state { database, State }
 import ./views { CodeView }
 
@@ -22,14 +23,8 @@ data Registered is Json { serial: Text }
 fn register(caller: Staff<Text>, request: Request, new: NewKit) -> Response {
   secret = error.check_field("secret", Secret.from_hex(new.secret), "must be 16 to 64 bytes in hex")
   database.write(request, caller, (state, _) => {
-    if state.secrets.has(new.serial) {
-      fail error.conflict("That serial is already registered.", code: "serial_taken")
-    }
-
-    if state.secrets.has_conflict(new.serial, secret) {
-      fail error.conflict("Another kit has that secret.", code: "secret_taken")
-    }
-
+    if state.secrets.has(new.serial) { fail refused(:serial_taken) }
+    if state.secrets.has_conflict(new.serial, secret) { fail refused(:secret_taken) }
     state.secrets.insert(new.serial, secret)
     Created(Registered { serial: new.serial }).respond()
   })
@@ -73,7 +68,7 @@ fn list_states(
 
 pub fn states_of(state: State, serial: Str, wanted: Wanted) -> PossibleStates {
   kit = error.found(state.kit(serial))
-  if kit.is_retired { fail views.refused(:kit_retired) }
+  if kit.is_retired { fail refused(:kit_retired) }
   all = States(kit.waiting_days())
   (numbers, next) = wanted.page(kit.settled(), kit.codes.size)
   states = numbers.map(last_code => {

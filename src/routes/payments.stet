@@ -7,6 +7,7 @@ import server/verbs { Verbs }
 import /src/account { Account, Purchase, Shillings }
 import /src/ids { AccountId, Receipt }
 import /src/keypad { window }
+import /src/refusal { refused }
 import /src/state { database, Payment, State }
 import ./views { AccountView, CodeView }
 
@@ -61,10 +62,7 @@ pub fn take_payment(edit state: State, new: NewPayment) -> Paid {
 
   if state.payments.get(new.receipt) is some(earlier) {
     is_same = earlier.account == new.account and earlier.amount == new.amount
-    if not is_same or state.is_from_move(new.receipt) {
-      fail error.conflict("That receipt was for another payment.", code: "receipt_reused")
-    }
-
+    if not is_same or state.is_from_move(new.receipt) { fail refused(:receipt_reused) }
     return outcome(state, new.receipt, earlier)
   }
 

@@ -9,8 +9,9 @@ import /src/account { Account, Replacement }
 import /src/ids { Serial }
 import /src/keypad { Days, Display, Reading, Secret }
 import /src/kit { Kit, LastState }
+import /src/refusal { refused }
 import /src/state { database, State }
-import ./views { AccountView, CodeView, refused }
+import ./views { AccountView, CodeView }
 
 pub fn add_routes(edit router: http.Router<Text>) {
   router.write("POST /kits/:serial/readings", record_reading)
@@ -119,11 +120,7 @@ fn count_guess(caller: Str, serial: Str, reading: Reading) {
 }
 
 fn verified(state: State, kit: Kit, reading: Reading) -> Display {
-  state.secret_of(kit).verify(reading) else fail error.new(
-    422,
-    "The check digits don't match. Read the display again.",
-    code: "misread",
-  )
+  state.secret_of(kit).verify(reading) else fail refused(:misread)
 }
 
 pub data Outcome is Json {

@@ -6,9 +6,9 @@ import server/http { Request, Response, Staff }
 import server/rules
 import server/verbs { Verbs }
 import /src/ids { AccountId, Receipt }
+import /src/refusal { refused }
 import /src/state { database, Move, Payment, Reversal, State }
 import ./payments { Paid }
-import ./views { refused }
 
 pub fn add_routes(edit router: http.Router<Text>) {
   router.write("POST /payments/:receipt/reversal", reverse)
@@ -61,7 +61,7 @@ pub fn reverse_payment(edit state: State, receipt: Str, reversal: Reversal) -> R
   if payment.reversal is none {
     carry_out(edit state, receipt, payment, reversal)
   } else if payment.reversal != reversal {
-    fail error.conflict("That payment was reversed in another way.", code: "already_reversed")
+    fail refused(:already_reversed)
   }
 
   Reversed {
@@ -80,13 +80,8 @@ fn saved_outcome(state: State, receipt: Str) -> Paid {
 
 fn carry_out(edit state: State, receipt: Str, payment: Payment, reversal: Reversal) {
   if reversal is :moved(move) {
-    if move.to_account == payment.account {
-      fail error.conflict("The payment is already on that account.", code: "same_account")
-    }
-
-    if state.payments.has(move.new_receipt) {
-      fail error.conflict("That receipt was for another payment.", code: "receipt_reused")
-    }
+    if move.to_account == payment.account { fail refused(:same_account) }
+    if state.payments.has(move.new_receipt) { fail refused(:receipt_reused) }
   }
 
   var account = state.accounts.get(payment.account) else panic("an account is never removed")

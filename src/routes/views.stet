@@ -1,9 +1,8 @@
 // What the routes send. These types are apart from the stored ones, so that a new stored field
 // isn't sent by accident.
-import error
 import json { Json }
 import /src/account { Account, CodeId }
-import /src/kit { Code, Kit, Reason, Refusal }
+import /src/kit { Code, Kit, Reason }
 import /src/state { State }
 
 pub data CodeView is Json {
@@ -135,18 +134,4 @@ pub fn AccountView.new(state: State, id: Str, account: Account) -> AccountView {
     },
     before_unlock: account.before_unlock().map(number => CodeView(state, installed, number)),
   }
-}
-
-pub fn refused(refusal: Refusal) -> error.Error {
-  error.conflict(sentence(refusal), code: "{refusal}")
-}
-
-table sentence(refusal: Refusal) -> error.Sentence {
-  :stale_reading      => "A later reading is already recorded."
-  :impossible_reading => "The issued codes can't lead to that display."
-  :kit_retired        => "That kit is retired."
-  :kit_taken          => "That kit is already in the house, or is retired."
-  :still_installed    => "Swap that kit out first."
-  :too_many_days      => "That's more days than are waiting on the kit."
-  :unlock_issued      => "That account has its unlock, so it has to stay paid in full."
 }

@@ -2,7 +2,7 @@
 // notice if a rule were weakened.
 import ./account { Plan }
 import ./keypad { Days, Display }
-import ./routes/payments
+import ./ledger
 
 const plan = Plan { daily_price: 50, days: 30 }
 
@@ -180,12 +180,12 @@ test "an account has paid the sum of its unreversed payments" {
 fn may_move(receipt: Str, id: Str, amount: Shillings, is_paid_earlier: Bool) -> Bool {
   var before = sample_state()
   for other in ["A2", "A3"] { before.accounts.insert(other, Account(plan, "KIT-{other}")) }
-  if is_paid_earlier { _ = payments.credit(edit before, receipt, id, amount) }
+  if is_paid_earlier { _ = ledger.credit(edit before, receipt, id, amount) }
   broken = broken_from(before, state => {
     take_back(edit state)
     move = Move { to_account: "A2", new_receipt: "R2" }
     expect state.payments.update("R1", payment => { payment.reversal = :moved(move) })
-    if not is_paid_earlier { _ = payments.credit(edit state, receipt, id, amount) }
+    if not is_paid_earlier { _ = ledger.credit(edit state, receipt, id, amount) }
   })
 
   expect broken is none or broken == "a move pays the whole amount under its new receipt"

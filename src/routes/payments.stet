@@ -4,9 +4,10 @@ import json { Json }
 import server/http { Request, Response, SignedIn, Staff }
 import server/rules
 import server/verbs { Verbs }
-import /src/account { Account, Purchase, Shillings }
+import /src/account { Account, Shillings }
 import /src/ids { AccountId, Receipt }
 import /src/keypad { window }
+import /src/ledger
 import /src/refusal { refused }
 import /src/state { database, Payment, State }
 import ./views { AccountView, CodeView }
@@ -66,18 +67,8 @@ pub fn take_payment(edit state: State, new: NewPayment) -> Paid {
     return outcome(state, new.receipt, earlier)
   }
 
-  payment = credit(edit state, new.receipt, new.account, new.amount)
+  payment = ledger.credit(edit state, new.receipt, new.account, new.amount)
   outcome(state, new.receipt, payment)
-}
-
-// Saves a payment whose receipt is new.
-pub fn credit(edit state: State, receipt: Str, id: Str, amount: Shillings) -> Payment {
-  var account = error.found(state.accounts.get(id))
-  Purchase { days_repaid, code } = account.pay(amount)
-  payment = Payment { account: id, amount, code, days_repaid }
-  state.accounts.put(id, account)
-  state.payments.insert(receipt, payment)
-  payment
 }
 
 fn show(_: SignedIn<Text>, request: Request, receipt: Receipt) -> Paid {

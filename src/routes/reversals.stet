@@ -6,8 +6,9 @@ import server/http { Request, Response, Staff }
 import server/rules
 import server/verbs { Verbs }
 import /src/ids { AccountId, Receipt }
+import /src/ledger
 import /src/refusal { refused }
-import /src/state { database, Move, Payment, Reversal, State }
+import /src/state { database, Move, Reversal, State }
 import ./payments { Paid }
 
 pub fn add_routes(edit router: http.Router<Text>) {
@@ -59,7 +60,7 @@ pub fn reverse_payment(edit state: State, receipt: Str, reversal: Reversal) -> R
   payment = error.found(state.payments.get(receipt))
   if reversal is :moved(move) { _ = error.found(state.accounts.get(move.to_account)) }
   if payment.reversal is none {
-    carry_out(edit state, receipt, payment, reversal)
+    ledger.reverse(edit state, receipt, payment, reversal)
   } else if payment.reversal != reversal {
     fail refused(:already_reversed)
   }
@@ -76,21 +77,6 @@ pub fn reverse_payment(edit state: State, receipt: Str, reversal: Reversal) -> R
 fn saved_outcome(state: State, receipt: Str) -> Paid {
   payment = state.payments.get(receipt) else panic("a reversal saves the payments that it names")
   payments.outcome(state, receipt, payment)
-}
-
-fn carry_out(edit state: State, receipt: Str, payment: Payment, reversal: Reversal) {
-  if reversal is :moved(move) {
-    if move.to_account == payment.account { fail refused(:same_account) }
-    if state.payments.has(move.new_receipt) { fail refused(:receipt_reused) }
-  }
-
-  var account = state.accounts.get(payment.account) else panic("an account is never removed")
-  account.reverse(payment.amount) catch refusal { fail refused(refusal) }
-  state.accounts.put(payment.account, account)
-  state.payments.put(receipt, Payment { ..payment, reversal })
-  if reversal is :moved(move) {
-    _ = payments.credit(edit state, move.new_receipt, move.to_account, payment.amount)
-  }
 }
 
 spec fn may_reverse(state: State, receipt: Str, reversal: Reversal) -> Bool {

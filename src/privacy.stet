@@ -6,7 +6,8 @@ import ./keypad { Reading, Secret }
 import ./kit { Kit }
 import ./routes/accounts { NewAccount }
 import ./routes/kits { Codes, PossibleStates, Wanted }
-import ./routes/payments { NewPayment, Paid }
+import ./routes/payment_view { PaymentView }
+import ./routes/payments { NewPayment }
 import ./routes/readings { Outcome, Retirement }
 import ./routes/reversals { Reversed }
 import ./routes/views { AccountView }
@@ -28,7 +29,7 @@ pub type Call =
 
 type Answer =
   | account(AccountView)
-  | paid(Paid)
+  | payment(PaymentView)
   | reversed(Reversed)
   | codes(Codes)
   | states(PossibleStates)
@@ -40,8 +41,8 @@ fn answer(edit state: State, call: Call) -> Answer {
     :open_account(new) => Answer.account(accounts.open_account(edit state, new))
     :show_account(id) => Answer.account(accounts.show_account(state, id))
     :swap_kit(id, serial) => Answer.account(accounts.swap_kit(edit state, id, serial))
-    :take_payment(new) => Answer.paid(payments.take_payment(edit state, new))
-    :show_payment(receipt) => Answer.paid(payments.show_payment(state, receipt))
+    :take_payment(new) => Answer.payment(payments.take_payment(edit state, new))
+    :show_payment(receipt) => Answer.payment(payments.show_payment(state, receipt))
     :reverse_payment(receipt, reversal) =>
       Answer.reversed(reversals.reverse_payment(edit state, receipt, reversal))
     :codes_of(serial, wanted) => Answer.codes(kits.codes_of(state, serial, wanted))
@@ -130,16 +131,16 @@ proof fn outcomes_agree(
   }
 }
 
-proof fn payments_agree(state: State, twin: State, receipt: Str, payment: Payment) {
+proof fn payment_views_agree(state: State, twin: State, receipt: Str, payment: Payment) {
   about same_waiting_digits(state, twin),
-    payments.outcome(state, receipt, payment),
-    payments.outcome(twin, receipt, payment)
+    PaymentView(state, receipt, payment),
+    PaymentView(twin, receipt, payment)
 
   require same_waiting_digits(state, twin)
   require identical(state.accounts, twin.accounts) and identical(state.payments, twin.payments)
 
-  claim if payments.outcome(state, receipt, payment) returns first
-      and payments.outcome(twin, receipt, payment) returns second {
+  claim if PaymentView(state, receipt, payment) returns first
+      and PaymentView(twin, receipt, payment) returns second {
     identical(first, second)
   }
 }

@@ -9,7 +9,7 @@ import /src/ids { AccountId, Receipt }
 import /src/ledger
 import /src/refusal { refused }
 import /src/state { database, Move, Reversal, State }
-import ./payments { Paid }
+import ./payment_view { PaymentView }
 
 pub fn add_routes(edit router: http.Router<Text>) {
   router.write("POST /payments/:receipt/reversal", reverse)
@@ -19,7 +19,7 @@ pub fn add_routes(edit router: http.Router<Text>) {
 data NewReversal { to_account: AccountId?, new_receipt: Receipt? }
 NewReversal is Json { null_is_none = false }
 
-pub data Reversed is Json { payment: Flat<Paid>, moved: Paid? }
+pub data Reversed is Json { payment: Flat<PaymentView>, moved: PaymentView? }
 
 // A reversal is safe to repeat, so it ignores an idempotency key, as a payment does. The receipt is
 // any text, so that a bad body is refused before a bad receipt is.
@@ -66,17 +66,17 @@ pub fn reverse_payment(edit state: State, receipt: Str, reversal: Reversal) -> R
   }
 
   Reversed {
-    payment: Flat(saved_outcome(state, receipt)),
+    payment: Flat(view_of_saved(state, receipt)),
     moved: match reversal {
       :taken_back => none
-      :moved(move) => saved_outcome(state, move.new_receipt)
+      :moved(move) => view_of_saved(state, move.new_receipt)
     },
   }
 }
 
-fn saved_outcome(state: State, receipt: Str) -> Paid {
+fn view_of_saved(state: State, receipt: Str) -> PaymentView {
   payment = state.payments.get(receipt) else panic("a reversal saves the payments that it names")
-  payments.outcome(state, receipt, payment)
+  PaymentView(state, receipt, payment)
 }
 
 spec fn may_reverse(state: State, receipt: Str, reversal: Reversal) -> Bool {

@@ -1,7 +1,6 @@
 // The reply that shows a payment as things stand, whether it's reported, looked up or reversed.
 import json { Json }
-import /src/account { Account }
-import /src/keypad { window }
+import /src/resend { is_held_up, may_type_first }
 import /src/state { Payment, State }
 import ./views { AccountView, CodeView }
 
@@ -21,8 +20,7 @@ pub fn PaymentView.new(state: State, receipt: Str, payment: Payment) -> PaymentV
   claim result.resends_when_repaid(state, payment)
 
   account = state.accounts.get(payment.account) else panic("an account is never removed")
-  repays = payment.days_repaid > 0 and payment.reversal is none
-  resent = if repays { to_resend(state, payment, account) } else { [] }
+  resent = resend.numbers_for(state, payment, account)
   PaymentView {
     receipt,
     amount: payment.amount,
@@ -33,38 +31,6 @@ pub fn PaymentView.new(state: State, receipt: Str, payment: Payment) -> PaymentV
     resend: resent.map(number => CodeView(state, account.installed(), number)),
     account: AccountView(state, payment.account, account),
   }
-}
-
-// Reversed codes may have been texted to a stranger, who paid the wrong account. A whole window of
-// them puts the later codes out of the kit's reach, so those are sent again too. They're all typed
-// before the payment's own code, so they stop short of it.
-fn to_resend(state: State, payment: Payment, account: Account) -> List<Int> {
-  (id, at, kit) = (payment.account, account.in_house(), account.installed())
-  end = if payment.code is some(own) and own.kit == at { own.number } else { kit.codes.size + 1 }
-  first = kit.settled() + 1
-  var numbers = List<Int>(), in_a_row = 0
-  for number in first..end {
-    invariant every i in 1..numbers.size { numbers[i - 1] < numbers[i] }
-    invariant every earlier in numbers { first <= earlier < number }
-    invariant every earlier in first..number {
-      if state.is_reversed(id, at, earlier) or is_held_up(state, id, account, earlier) {
-        numbers.has(earlier)
-      }
-    }
-
-    invariant 0 <= in_a_row <= min(number - first, window)
-    invariant in_a_row == min(number - first, window)
-      or not state.is_reversed(id, at, number - in_a_row - 1)
-    invariant if is_held_up(state, id, account, number) { in_a_row == window }
-
-    if in_a_row < window {
-      in_a_row = if state.is_reversed(id, at, number) { in_a_row + 1 } else { 0 }
-    }
-
-    if in_a_row > 0 { numbers.push(number) }
-  }
-
-  numbers
 }
 
 pub spec fn PaymentView.shows(self, state: State, payment: Payment) -> Bool {
@@ -107,16 +73,4 @@ spec fn PaymentView.resends_when_repaid(self, state: State, payment: Payment) ->
       any code in @resend { code.number == number }
     }
   }
-}
-
-spec fn is_held_up(state: State, id: Str, account: Account, number: Int) -> Bool {
-  any first in account.installed().settled() + 1..=number - 5 {
-    every other in first..first + 5 { state.is_reversed(id, account.in_house(), other) }
-  }
-}
-
-// Whether this code is waiting on the kit in the house, and isn't the payment's own or a later one.
-spec fn may_type_first(payment: Payment, account: Account, number: Int) -> Bool {
-  account.installed().settled() < number <= account.installed().codes.size
-    and if payment.code is some(own) and own.kit == account.in_house() { number < own.number }
 }

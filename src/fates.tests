@@ -1,4 +1,4 @@
-import ./subsets { FewCodes, all_outcomes }
+import ./subsets { FewCodes, possible_subsets }
 
 fn fates_of(days: [Days], gained: Int) -> List<Fate> { explain(States(days), days, gained) }
 
@@ -15,11 +15,11 @@ test fates_of {
 test "a fate is certain only if every subset that fits agrees on it" (codes: FewCodes) {
   days = codes.map(added => Days(added))
   states = States(days)
-  for (at, gained), fitting in all_outcomes(days)
-      .group_by(outcome => (outcome.at, outcome.gained)) {
+  for (at, gained), fitting in possible_subsets(days)
+      .group_by(subset => (subset.at, subset.gained)) {
     for index, fate in explain(states, days[..at], gained) {
-      expect (fate == :accepted) == fitting.all(outcome => outcome.accepted[index])
-      expect (fate == :skipped) == fitting.all(outcome => not outcome.accepted[index])
+      expect (fate == :accepted) == fitting.all(subset => subset.accepted[index])
+      expect (fate == :skipped) == fitting.all(subset => not subset.accepted[index])
     }
   }
 }

@@ -1,4 +1,4 @@
-import ./subsets { FewCodes, all_outcomes }
+import ./subsets { FewCodes, possible_subsets }
 
 test "with two codes waiting, a kit has accepted either, both or neither" {
   states = States([7, 3])
@@ -14,7 +14,7 @@ test "a kit can jump to the fifth code, but not to the sixth" {
 test "the states are those that trying every subset finds" (codes: FewCodes) {
   days = codes.map(added => Days(added))
   states = States(days)
-  expected = Set.of(all_outcomes(days).map(outcome => (outcome.at, outcome.gained)))
+  expected = Set.of(possible_subsets(days).map(subset => (subset.at, subset.gained)))
   expect states.count() == expected.size
   for (at, gained) in expected {
     expect states.has(at, gained) and states.gains_at(at).has(gained)

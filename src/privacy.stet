@@ -8,7 +8,7 @@ import ./routes/accounts { NewAccount }
 import ./routes/kits { Codes, PossibleStates, Wanted }
 import ./routes/payment_view { PaymentView }
 import ./routes/payments { NewPayment }
-import ./routes/readings { Outcome, Retirement }
+import ./routes/readings { Settlement, Retirement }
 import ./routes/reversals { Reversed }
 import ./routes/views { AccountView }
 import ./state { Payment, Reversal, State }
@@ -33,7 +33,7 @@ type Answer =
   | reversed(Reversed)
   | codes(Codes)
   | states(PossibleStates)
-  | outcome(Outcome)
+  | settlement(Settlement)
   | refused(error.Error)
 
 fn answer(edit state: State, call: Call) -> Answer {
@@ -48,8 +48,8 @@ fn answer(edit state: State, call: Call) -> Answer {
     :codes_of(serial, wanted) => Answer.codes(kits.codes_of(state, serial, wanted))
     :states_of(serial, wanted) => Answer.states(kits.states_of(state, serial, wanted))
     :take_reading(serial, reading) =>
-      Answer.outcome(readings.take_reading(edit state, serial, reading))
-    :retire_kit(serial, body) => Answer.outcome(readings.retire_kit(edit state, serial, body))
+      Answer.settlement(readings.take_reading(edit state, serial, reading))
+    :retire_kit(serial, body) => Answer.settlement(readings.retire_kit(edit state, serial, body))
   } catch refusal {
     :refused(refusal)
   }
@@ -111,7 +111,7 @@ spec fn same_digits_for(kit: Kit, state: State, twin: State) -> Bool {
   }
 }
 
-proof fn outcomes_agree(
+proof fn settlements_agree(
   state: State,
   twin: State,
   id: Str,
@@ -120,13 +120,13 @@ proof fn outcomes_agree(
   replacement: Replacement,
 ) {
   about same_waiting_digits(state, twin),
-    Outcome(state, id, account, before, replacement),
-    Outcome(twin, id, account, before, replacement)
+    Settlement(state, id, account, before, replacement),
+    Settlement(twin, id, account, before, replacement)
 
   require every kit in account.kits { same_digits_for(kit, state, twin) }
 
-  claim if Outcome(state, id, account, before, replacement) returns first
-      and Outcome(twin, id, account, before, replacement) returns second {
+  claim if Settlement(state, id, account, before, replacement) returns first
+      and Settlement(twin, id, account, before, replacement) returns second {
     identical(first, second)
   }
 }

@@ -91,14 +91,14 @@ try:
 
     states = call(f"/kits/SK-1/states?from={first.last - 199}&limit=200")["states"]
     assert first.days in states[-1]["total_days"]
-    outcome = call("/kits/SK-1/readings", first.reading())
-    assert outcome["days_replaced"] == first.last - first.days
+    settlement = call("/kits/SK-1/readings", first.reading())
+    assert settlement["days_replaced"] == first.last - first.days
 
     server.kill()
     server.wait()
     server = start()
-    assert call(f"/kits/SK-1/codes?from={first.last + 1}")["codes"] == outcome["to_type"]
-    assert all(first.enter(code["digits"]) for code in outcome["to_type"])
+    assert call(f"/kits/SK-1/codes?from={first.last + 1}")["codes"] == settlement["to_type"]
+    assert all(first.enter(code["digits"]) for code in settlement["to_type"])
     assert not any(first.enter(digits) for digits in codes)
     assert first.days == DAYS - 1
 
@@ -123,8 +123,8 @@ try:
     assert [code["digits"] for code in repaid["resend"]] == codes
     assert call("/payments/A2-1-M-M") == repaid
     assert third.enter(codes[4])
-    outcome = call("/kits/SK-3/readings", third.reading())
-    assert outcome["days_cancelled"] == 4 and outcome["account"]["days_advanced"] == DAYS - 6
+    settlement = call("/kits/SK-3/readings", third.reading())
+    assert settlement["days_cancelled"] == 4 and settlement["account"]["days_advanced"] == DAYS - 6
 
     fourth = Kit("SK-5")
     call("/accounts", {"id": "A3", "kit": "SK-5", "daily_price": 10**8, "days": DAYS})

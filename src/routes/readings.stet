@@ -34,7 +34,7 @@ fn record_reading(
   )
 }
 
-pub fn take_reading(edit state: State, serial: Str, reading: Reading) -> Outcome {
+pub fn take_reading(edit state: State, serial: Str, reading: Reading) -> Settlement {
   // It takes the kit's own check digits, and a display that the kit could show.
   claim succeeds
     == ((old state).kit(serial) is some(kit) and is_believable(old state, kit, reading))
@@ -50,7 +50,7 @@ pub fn take_reading(edit state: State, serial: Str, reading: Reading) -> Outcome
   var account = stored
   replacement = account.record_reading(index, display) catch refusal { fail refused(refusal) }
   state.accounts.put(id, account)
-  Outcome(state, id, account, stored.kits[index], replacement)
+  Settlement(state, id, account, stored.kits[index], replacement)
 }
 
 pub data Retirement is Json { reading: Reading?, unused_days: Days? }
@@ -63,7 +63,7 @@ fn retire(caller: Staff<Text>, request: Request, serial: Serial, body: Retiremen
   })
 }
 
-pub fn retire_kit(edit state: State, serial: Str, body: Retirement) -> Outcome {
+pub fn retire_kit(edit state: State, serial: Str, body: Retirement) -> Settlement {
   claim if succeeds {
     saved_kit(state, result, serial) is some(kit) and kit.is_retired
   }
@@ -98,7 +98,7 @@ pub fn retire_kit(edit state: State, serial: Str, body: Retirement) -> Outcome {
   var account = stored
   replacement = account.retire(index, last) catch refusal { fail refused(refusal) }
   state.accounts.put(id, account)
-  Outcome(state, id, account, stored.kits[index], replacement)
+  Settlement(state, id, account, stored.kits[index], replacement)
 }
 
 // At this rate, a year of guessing at eight check digits has about one chance in 200.
@@ -123,7 +123,8 @@ fn verified(state: State, kit: Kit, reading: Reading) -> Display {
   state.secret_of(kit).verify(reading) else fail refused(:misread)
 }
 
-pub data Outcome is Json {
+// The reply to a reading or a retirement.
+pub data Settlement is Json {
   settled: List<CodeView>,
   days_replaced: Int,
   days_cancelled: Int,
@@ -132,15 +133,15 @@ pub data Outcome is Json {
   account: AccountView,
 }
 
-pub fn Outcome.new(
+pub fn Settlement.new(
   state: State,
   id: Str,
   account: Account,
   before: Kit,
   replacement: Replacement,
-) -> Outcome {
+) -> Settlement {
   kit = account.kits[account.index_of(before.serial)]
-  Outcome {
+  Settlement {
     settled: views.settled_codes(state, kit, after: before.settled()),
     days_replaced: replacement.days,
     days_cancelled: replacement.days_cancelled,
@@ -157,7 +158,7 @@ spec fn is_believable(state: State, kit: Kit, reading: Reading) -> Bool {
 }
 
 // The kit as it's stored, under the account that the reply names.
-spec fn saved_kit(state: State, outcome: Outcome, serial: Str) -> Kit? {
-  account = try state.accounts.row(outcome.account.id)
+spec fn saved_kit(state: State, settlement: Settlement, serial: Str) -> Kit? {
+  account = try state.accounts.row(settlement.account.id)
   account.kits.first_where(kit => kit.serial == serial)
 }

@@ -49,11 +49,11 @@ test "a reading's skipped days cancel an advance, and only the rest gets a code"
     expect kit.last_code == 2 and kit.total_days == 2
     expect pay("R3", 150, "A2").text_at("code.digits").starts_with("0003 0003 ")
     expect reverse("R3").int_at("account.days_advanced") == 3
-    outcome = report(kit)
-    expect outcome.int_at("days_replaced") == 7 and outcome.int_at("days_cancelled") == 3
-    expect outcome.text_at("replacement.digits").starts_with("0004 0004 ")
-    expect numbers(outcome, "to_type") == [3, 4] and books(outcome) == [450, 9, 0, 7]
-    expect outcome.json_at("account.days") == `{"issued":16,"used":2,"waiting":7,"replaced":7}`
+    settlement = report(kit)
+    expect settlement.int_at("days_replaced") == 7 and settlement.int_at("days_cancelled") == 3
+    expect settlement.text_at("replacement.digits").starts_with("0004 0004 ")
+    expect numbers(settlement, "to_type") == [3, 4] and books(settlement) == [450, 9, 0, 7]
+    expect settlement.json_at("account.days") == `{"issued":16,"used":2,"waiting":7,"replaced":7}`
   })
 }
 
@@ -63,8 +63,8 @@ test "a retirement whose days all cancel an advance issues no code" {
     expect pay("R2", 30).text_at("code.digits").starts_with("0001 0001 ")
     expect books(reverse("R1")) == [30, 0, 1, 1]
     expect swap_to("SK-2").status() == 201
-    outcome = retire_dead("SK-1", 1)
-    expect outcome.int_at("days_replaced") == 1 and outcome.int_at("days_cancelled") == 1
-    expect not outcome.contains("replacement") and books(outcome) == [30, 0, 0, 0]
+    settlement = retire_dead("SK-1", 1)
+    expect settlement.int_at("days_replaced") == 1 and settlement.int_at("days_cancelled") == 1
+    expect not settlement.contains("replacement") and books(settlement) == [30, 0, 0, 0]
   })
 }

@@ -11,13 +11,13 @@ with scenarios
 test "a reading finds the skipped code, and the household gets every day" {
   with_accounts(1, () => {
     var kit = kit_that_skipped_a_week()
-    outcome = report(kit)
-    expect outcome.text_at("settled.0.status") == "skipped"
-    expect outcome.text_at("settled.1.status") == "accepted"
-    expect not outcome.json_at("settled").contains("digits")
-    expect outcome.json_at("replacement") == outcome.json_at("to_type.1")
-    expect outcome.json_at("account.days") == `{"issued":22,"used":3,"waiting":12,"replaced":7}`
-    for i in 0..2 { expect kit.enter(outcome.text_at("to_type.{i}.digits")) }
+    settlement = report(kit)
+    expect settlement.text_at("settled.0.status") == "skipped"
+    expect settlement.text_at("settled.1.status") == "accepted"
+    expect not settlement.json_at("settled").contains("digits")
+    expect settlement.json_at("replacement") == settlement.json_at("to_type.1")
+    expect settlement.json_at("account.days") == `{"issued":22,"used":3,"waiting":12,"replaced":7}`
+    for i in 0..2 { expect kit.enter(settlement.text_at("to_type.{i}.digits")) }
     expect report(kit).json_at("account.days") == `{"issued":22,"used":15,"waiting":0,"replaced":7}`
   })
 }

@@ -55,9 +55,9 @@ test "a household whose kit has passed a resent code gets those days from a read
     var kit = kit_that_skipped_a_week()
     _ = reverse("B1")
     expect not kit.enter(pay("R1", 350).text_at("resend.0.digits"))
-    outcome = report(kit)
-    expect outcome.int_at("days_replaced") == 7 and outcome.int_at("days_cancelled") == 0
-    for i in 0..2 { expect kit.enter(outcome.text_at("to_type.{i}.digits")) }
+    settlement = report(kit)
+    expect settlement.int_at("days_replaced") == 7 and settlement.int_at("days_cancelled") == 0
+    for i in 0..2 { expect kit.enter(settlement.text_at("to_type.{i}.digits")) }
     expect kit.total_days == 15 and numbers(look_up("R1"), "resend") == []
   })
 }

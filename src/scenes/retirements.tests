@@ -14,10 +14,10 @@ test "retiring the old kit moves the days that it never got to the new one, once
     old_kit = kit_that_skipped_a_week()
     expect refusal(retire(old_kit)) == "409 still_installed"
     _ = swap_to("SK-2")
-    outcome = retire(old_kit)
-    expect outcome.json_at("account.days") == `{"issued":27,"used":3,"waiting":12,"replaced":12}`
+    settlement = retire(old_kit)
+    expect settlement.json_at("account.days") == `{"issued":27,"used":3,"waiting":12,"replaced":12}`
     var new_kit = Hardware { serial: "SK-2" }
-    expect new_kit.enter(outcome.text_at("replacement.digits")) and new_kit.total_days == 12
+    expect new_kit.enter(settlement.text_at("replacement.digits")) and new_kit.total_days == 12
 
     for reply in [
       retire(old_kit),
@@ -38,9 +38,9 @@ test "a kit with a dead display is retired on an estimate, of at most its waitin
     _ = swap_to("SK-2")
     expect office().post("/kits/SK-1/retirement", `{}`).status() == 400
     expect refusal(retire_dead("SK-1", 11)) == "409 too_many_days"
-    outcome = retire_dead("SK-1", 3)
-    expect outcome.text_at("settled.1.status") == "uncertain"
-    expect outcome.json_at("account.days") == `{"issued":13,"used":7,"waiting":3,"replaced":3}`
+    settlement = retire_dead("SK-1", 3)
+    expect settlement.text_at("settled.1.status") == "uncertain"
+    expect settlement.json_at("account.days") == `{"issued":13,"used":7,"waiting":3,"replaced":3}`
   })
 }
 
@@ -72,12 +72,12 @@ test "a retired spare's days go to the kit that was put back, even after a resta
     kill()
     start([])
     expect installed() == "SK-1"
-    outcome = retire(Hardware { serial: "SK-2" })
-    expect outcome.int_at("days_replaced") == 3 and numbers(outcome, "to_type") == [3, 4]
-    expect outcome.text_at("replacement.kit") == "SK-1"
-    expect outcome.json_at("replacement") == outcome.json_at("to_type.1")
-    expect outcome.int_at("account.days_bought") == 12
-    expect outcome.json_at("account.days") == `{"issued":22,"used":2,"waiting":10,"replaced":10}`
+    settlement = retire(Hardware { serial: "SK-2" })
+    expect settlement.int_at("days_replaced") == 3 and numbers(settlement, "to_type") == [3, 4]
+    expect settlement.text_at("replacement.kit") == "SK-1"
+    expect settlement.json_at("replacement") == settlement.json_at("to_type.1")
+    expect settlement.int_at("account.days_bought") == 12
+    expect settlement.json_at("account.days") == `{"issued":22,"used":2,"waiting":10,"replaced":10}`
   })
 }
 

@@ -84,10 +84,10 @@ test "a kit that's put back gets the next codes, and the spare stays with its ho
 
     expect refusal(retire_dead("SK-1", 0)) == "409 still_installed"
 
-    outcome = report(kit)
-    expect outcome.int_at("days_replaced") == 7 and numbers(outcome, "to_type") == [3]
-    expect outcome.text_at("replacement.kit") == "SK-1"
-    expect outcome.json_at("replacement") == outcome.json_at("to_type.0")
+    settlement = report(kit)
+    expect settlement.int_at("days_replaced") == 7 and numbers(settlement, "to_type") == [3]
+    expect settlement.text_at("replacement.kit") == "SK-1"
+    expect settlement.json_at("replacement") == settlement.json_at("to_type.0")
   })
 }
 

@@ -106,87 +106,55 @@ pub fn State.secret_of(self, kit: Kit) -> Secret {
   @secrets.get(kit.serial) else panic("a kit is registered before it's installed")
 }
 
+// `keeps_rule` checks a rule on each change, and the `proved require` after it proves that no route
+// can break it. Those lines have to be here, since in a helper they'd have to hold of any two
+// states.
 pub State is saved_state.Stored {
   fn rules(before: State, after: State, edit tx: Tx) {
-    // A new table won't compile until it's listed here.
-    State { secrets, accounts, payments } = after
+    // A new table won't compile until it's listed here. Give it its rules below.
+    State { secrets: _, accounts: _, payments: _ } = after
 
-    // A code's digits are worked out from the secret each time that they're shown.
-    secrets_stay = secrets.all_old_rows(before.secrets, _ => false)
-    kept_secrets = tx.keeps_rule("a kit's secret never changes", secrets_stay)
-    proved require kept_secrets
+    var kept = tx.keeps_rule("a kit's secret never changes", secrets_never_change(before, after))
+    proved require kept
 
-    codes_stay = accounts.all_changes(before.accounts, (_, old_account, new_account) => {
-      was = old_account else return true
-      new_account is some(now) and keeps_promises(was, now)
-    })
-
-    kept_codes = tx.keeps_rule("an account keeps its plan, its kits and their codes", codes_stay)
-    proved require kept_codes
-
-    // Otherwise the same days could be replaced twice.
-    fates_stay = accounts.all_changes(before.accounts, (_, old_account, new_account) => {
-      was = old_account else return true
-      new_account is some(now) and keeps_outcomes(was, now)
-    })
-
-    kept_fates = tx.keeps_rule("what's settled stays settled", fates_stay)
-    proved require kept_fates
-
-    payments_stay = payments.all_changes(before.payments, (_, old_payment, new_payment) => {
-      now = new_payment else return false
-      was = old_payment else return now.reversal is none
-      was == Payment { ..now, reversal: none }
-    })
-
-    kept_payments = tx.keeps_rule("a payment only changes by being reversed, once", payments_stay)
-    proved require kept_payments
-
-    paid_adds_up = payments.totals_match(
-      before.payments,
-      key: payment => payment.account,
-      amount: payment => if payment.reversal is none { payment.amount } else { 0 },
-      totals: accounts,
-      totals_before: before.accounts,
-      total: account => account.paid,
+    kept = tx.keeps_rule(
+      "an account keeps its plan, its kits and their codes",
+      accounts_keep_plans_kits_and_codes(before, after),
     )
+    proved require kept
 
-    kept_totals =
-      tx.keeps_rule("an account has paid the sum of its unreversed payments", paid_adds_up)
-    proved require kept_totals
+    kept = tx.keeps_rule("what's settled stays settled", settled_codes_stay_settled(before, after))
+    proved require kept
 
-    moves_arrive = payments.all_changes(before.payments, (_, _, new_payment) => {
-      payment = new_payment else return true
-      some(:moved(move)) = payment.reversal else return true
-      not before.payments.has(move.new_receipt)
-        and payments.get(move.new_receipt) is some(moved)
-        and moved.account == move.to_account
-        and moved.amount == payment.amount
-    })
+    kept = tx.keeps_rule(
+      "a payment only changes by being reversed, once",
+      payments_are_only_reversed(before, after),
+    )
+    proved require kept
 
-    kept_moves = tx.keeps_rule("a move pays the whole amount under its new receipt", moves_arrive)
-    proved require kept_moves
+    kept = tx.keeps_rule(
+      "an account has paid the sum of its unreversed payments",
+      totals_match_payments(before, after),
+    )
+    proved require kept
 
-    // Neither the code nor the payment's name for it changes afterward, so this holds for good.
-    codes_match = payments.all_changes(before.payments, (_, old_payment, new_payment) => {
-      if old_payment is not none { return true }
-      payment = new_payment else return true
-      before.accounts.get(payment.account) is some(was)
-        and accounts.get(payment.account) is some(now)
-        and names_its_code(payment, was, now)
-    })
+    kept = tx.keeps_rule(
+      "a move pays the whole amount under its new receipt",
+      moves_pay_in_full(before, after),
+    )
+    proved require kept
 
-    kept_matches = tx.keeps_rule("a payment names the code that it bought", codes_match)
-    proved require kept_matches
+    kept = tx.keeps_rule(
+      "a payment names the code that it bought",
+      payments_name_their_codes(before, after),
+    )
+    proved require kept
 
-    advance_is_first = accounts.all_changes(before.accounts, (_, old_account, new_account) => {
-      was = old_account else return true
-      now = new_account else return true
-      now.advanced == 0 or has_no_new_code(was, now)
-    })
-
-    kept_advance = tx.keeps_rule("no code is issued while days are advanced", advance_is_first)
-    proved require kept_advance
+    kept = tx.keeps_rule(
+      "no code is issued while days are advanced",
+      advances_come_before_codes(before, after),
+    )
+    proved require kept
 
     // As the server runs, it's the unique index on serials that keeps a kit off a second account.
     if not tx.skips_proof {
@@ -195,24 +163,85 @@ pub State is saved_state.Stored {
   }
 }
 
-fn keeps_promises(was: Account, now: Account) -> Bool {
+// A code's digits are worked out from the secret each time that they're shown.
+fn secrets_never_change(before: State, after: State) -> Bool {
+  after.secrets.all_old_rows(before.secrets, _ => false)
+}
+
+fn accounts_keep_plans_kits_and_codes(before: State, after: State) -> Bool {
+  after.accounts.all_changes(before.accounts, (_, old_account, new_account) => {
+    was = old_account else return true
+    new_account is some(now) and keeps_plan_kits_and_codes(was, now)
+  })
+}
+
+fn keeps_plan_kits_and_codes(was: Account, now: Account) -> Bool {
   now.plan == was.plan and now.kits.size >= was.kits.size and every at, kit in was.kits {
     now.kits[at].serial == kit.serial
       and now.kits[at].codes.first_items(kit.codes.size) == kit.codes
   }
 }
 
-fn keeps_outcomes(was: Account, now: Account) -> Bool {
-  now.kits.size >= was.kits.size and every at, kit in was.kits { keeps_outcome(kit, now.kits[at]) }
+// Otherwise the same days could be replaced twice.
+fn settled_codes_stay_settled(before: State, after: State) -> Bool {
+  after.accounts.all_changes(before.accounts, (_, old_account, new_account) => {
+    was = old_account else return true
+    new_account is some(now) and every_kit_stays_settled(was, now)
+  })
+}
+
+fn every_kit_stays_settled(was: Account, now: Account) -> Bool {
+  now.kits.size >= was.kits.size and every at, kit in was.kits { stays_settled(kit, now.kits[at]) }
 }
 
 // A kit's used and replaced days add up to those on its settled codes. So if neither goes down, no
 // day moves from one to the other, and none is replaced unless a code is newly settled.
-fn keeps_outcome(was: Kit, now: Kit) -> Bool {
+fn stays_settled(was: Kit, now: Kit) -> Bool {
   if was.is_retired { return now == was }
   now.fates.first_items(was.fates.size) == was.fates
     and now.used >= was.used
     and now.replaced >= was.replaced
+}
+
+fn payments_are_only_reversed(before: State, after: State) -> Bool {
+  after.payments.all_changes(before.payments, (_, old_payment, new_payment) => {
+    now = new_payment else return false
+    was = old_payment else return now.reversal is none
+    was == Payment { ..now, reversal: none }
+  })
+}
+
+fn totals_match_payments(before: State, after: State) -> Bool {
+  after.payments.totals_match(
+    before.payments,
+    key: payment => payment.account,
+    amount: payment => if payment.reversal is none { payment.amount } else { 0 },
+    totals: after.accounts,
+    totals_before: before.accounts,
+    total: account => account.paid,
+  )
+}
+
+fn moves_pay_in_full(before: State, after: State) -> Bool {
+  after.payments.all_changes(before.payments, (_, _, new_payment) => {
+    payment = new_payment else return true
+    some(:moved(move)) = payment.reversal else return true
+    not before.payments.has(move.new_receipt)
+      and after.payments.get(move.new_receipt) is some(moved)
+      and moved.account == move.to_account
+      and moved.amount == payment.amount
+  })
+}
+
+// Neither the code nor the payment's name for it changes afterward, so this holds for good.
+fn payments_name_their_codes(before: State, after: State) -> Bool {
+  after.payments.all_changes(before.payments, (_, old_payment, new_payment) => {
+    if old_payment is not none { return true }
+    payment = new_payment else return true
+    before.accounts.get(payment.account) is some(was)
+      and after.accounts.get(payment.account) is some(now)
+      and names_its_code(payment, was, now)
+  })
 }
 
 // The code has to be new, and this has to be the account's only payment in the change. So no two
@@ -231,6 +260,14 @@ fn names_its_code(payment: Payment, was: Account, now: Account) -> Bool {
     and id.number == was.kits[id.kit].codes.size + 1
     and now.kits.get(id.kit) is some(kit)
     and kit.codes.get(id.number - 1) == Code { grant, reason: :payment }
+}
+
+fn advances_come_before_codes(before: State, after: State) -> Bool {
+  after.accounts.all_changes(before.accounts, (_, old_account, new_account) => {
+    was = old_account else return true
+    now = new_account else return true
+    now.advanced == 0 or has_no_new_code(was, now)
+  })
 }
 
 fn has_no_new_code(was: Account, now: Account) -> Bool {

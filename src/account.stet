@@ -12,6 +12,8 @@ pub data Plan { daily_price: Shillings, days: PlanDays }
 
 pub fn Plan.price(self) -> Int { @daily_price * @days }
 
+pub fn Plan.is_paid_by(self, paid: Size) -> Bool { paid >= @price() }
+
 pub fn Plan.days_for(self, paid: Size) -> Days { min(paid / @daily_price, @days) }
 
 // Names one of an account's codes. `kit` is an index into its kits.
@@ -64,7 +66,7 @@ pub fn Account.index_of(self, serial: Str) -> Size {
   @find_kit(serial) else panic("the kit is another account's")
 }
 
-pub fn Account.is_paid_off(self) -> Bool { @paid >= @plan.price() }
+pub fn Account.is_paid_off(self) -> Bool { @plan.is_paid_by(@paid) }
 
 // The numbers of the waiting codes that lead up to the unlock, each a window from the next.
 // Wherever the kit in the house has got to, one of these or the unlock is within its reach.
@@ -95,6 +97,7 @@ pub fn Account.pay(edit self, amount: Shillings) -> Purchase {
   }
 
   in_house = @in_house()
+  pays_off = @plan.is_paid_by(@paid + amount)
   days = @plan.days_for(@paid + amount) - @plan.days_for(@paid)
   days_repaid = min(days, @advanced)
   rest = days - days_repaid
@@ -102,9 +105,8 @@ pub fn Account.pay(edit self, amount: Shillings) -> Purchase {
   @advanced -= days_repaid
   if rest == 0 { return Purchase { days_repaid, code: none } }
 
-  is_paid_off = @paid >= @plan.price()
-  if is_paid_off { @covered_by_unlock += rest }
-  grant: Grant = if is_paid_off { :unlock } else { :days(rest) }
+  if pays_off { @covered_by_unlock += rest }
+  grant: Grant = if pays_off { :unlock } else { :days(rest) }
   Purchase { days_repaid, code: issue(edit @kits, in_house, Code { grant, reason: :payment }) }
 }
 
@@ -120,7 +122,7 @@ pub fn Account.reverse(edit self, amount: Shillings) {
   }
 
   left = @paid - amount
-  if @is_paid_off() and left < @plan.price() { fail Refusal.unlock_issued }
+  if @is_paid_off() and not @plan.is_paid_by(left) { fail Refusal.unlock_issued }
   @advanced += @plan.days_for(@paid) - @plan.days_for(left)
   @paid = left
 }
@@ -146,10 +148,7 @@ pub fn Account.record_reading(edit self, index: Size, display: Display) -> Repla
       and not @kits[index].is_retired
   }
 
-  in_house = @in_house()
-  skipped = @kits[index].settle(display)
-  is_paid_off = @paid >= @plan.price()
-  make_good(edit @kits, in_house, edit @covered_by_unlock, edit @advanced, skipped, is_paid_off)
+  @settle_and_replace(index, :reading(display))
 }
 
 // Puts new hardware in the house. The old kit's days stay waiting, since it may still accept them.
@@ -209,37 +208,39 @@ pub fn Account.retire(edit self, index: Size, last: LastState) -> Replacement {
   claim if succeeds and last is :display(display) { @kits[index].used == display.total_days }
   claim if succeeds and last is :unused_days(unused) { result.days == unused }
 
-  in_house = @in_house()
-  if index == in_house { fail Refusal.still_installed }
-  unused = @kits[index].retire(last)
-  is_paid_off = @paid >= @plan.price()
-  make_good(edit @kits, in_house, edit @covered_by_unlock, edit @advanced, unused, is_paid_off)
+  if index == @in_house() { fail Refusal.still_installed }
+  @settle_and_replace(index, :retirement(last))
 }
 
-// This takes an account's fields, since its books don't balance until it's done.
-fn make_good(
-  edit kits: List<Kit>,
-  in_house: Size,
-  edit covered: Days,
-  edit advanced: Days,
-  days: Days,
-  is_paid_off: Bool,
-) -> Replacement {
-  require kits.get(in_house) is some(kit) and not kit.is_retired and kit.waiting + days <= max_days
+type Settling = reading(Display) | retirement(LastState)
 
-  days_cancelled = min(days, advanced)
+// Settles the codes of the kit at `index`, and makes good the days that it missed. That's one
+// method because the books don't balance in between, and until they do, no other method can be
+// called.
+fn Account.settle_and_replace(edit self, index: Size, settling: Settling) -> Replacement {
+  require index < @kits.size
+  require settling is :reading(_) or index != @in_house()
+
+  (in_house, is_paid_off) = (@in_house(), @is_paid_off())
+  days = match settling {
+    :reading(display) => @kits[index].settle(display)
+    :retirement(last) => @kits[index].retire(last)
+  }
+
+  days_cancelled = min(days, @advanced)
   rest = days - days_cancelled
-  advanced -= days_cancelled
+  @advanced -= days_cancelled
   if rest == 0 or is_paid_off {
-    covered += rest
+    @covered_by_unlock += rest
     return Replacement { days, days_cancelled, code: none }
   }
 
-  code = issue(edit kits, in_house, Code { grant: :days(rest), reason: :replacement })
+  code = issue(edit @kits, in_house, Code { grant: :days(rest), reason: :replacement })
   Replacement { days, days_cancelled, code }
 }
 
-// A new code is always for the kit in the house.
+// A new code is always for the kit in the house. This takes an account's fields, since its books
+// don't balance until the code is issued.
 fn issue(edit kits: List<Kit>, in_house: Size, code: Code) -> CodeId {
   kits[in_house].issue(code)
   CodeId { kit: in_house, number: kits[in_house].codes.size }

@@ -25,7 +25,7 @@ pub type Account {
   pub readonly paid: Size = 0,
   pub readonly covered_by_unlock: Days = 0,  // Days that need no code, since the kit is paid off.
   pub readonly advanced: Days = 0,  // Days that were given for money that has since been reversed.
-  pub readonly returned: Size? = none,  // The index of the kit in the house, if it was put back.
+  pub readonly returned: Size? = none,  // Read it through `in_house`.
 }
   // The days add up to exactly what was paid for or advanced.
   claim @kits.sum(kit => kit.used + kit.waiting) + @covered_by_unlock
@@ -34,11 +34,14 @@ pub type Account {
   // An advance never reaches the end of the plan, so a paid-off account has none.
   claim @advanced == 0 or @paid / @plan.daily_price + @advanced < @plan.days
 
-  // A household that has paid in full has an unlock for the kit in their house.
-  claim 0 <= (@returned else @kits.size - 1) < @kits.size
-  claim not @kits[@returned else @kits.size - 1].is_retired
+  // There's always a kit in the house, and it isn't retired.
+  claim 0 <= index_in_house(@kits, @returned) < @kits.size
+  claim not @kits[index_in_house(@kits, @returned)].is_retired
+
+  // A household that has paid in full has an unlock for that kit. These claims spell out the price,
+  // so that they check `is_paid_off` and don't rest on it.
   claim if @paid >= @plan.daily_price * @plan.days {
-    @kits[@returned else @kits.size - 1].ends_with_unlock()
+    @kits[index_in_house(@kits, @returned)].ends_with_unlock()
   }
 
   // Nobody else has one.
@@ -53,8 +56,14 @@ Account is Equal
 
 pub fn Account.new(plan: Plan, serial: Str) -> Account { Account { plan, kits: [Kit(serial)] } }
 
-// The index of the kit in the house.
-pub fn Account.in_house(self) -> Size { @returned else @kits.size - 1 }
+// The kit in the house is the one that the last swap put back, or else the newest. `returned` is
+// optional because accounts that were saved before kits could be put back don't have it. The newest
+// kit can be put back too, so saved accounts have it in the house both with `returned` and without,
+// and those mean the same. This takes fields and not an account, so that the claims above can be
+// tested on each one that's read.
+fn index_in_house(kits: [Kit], returned: Size?) -> Int { returned else kits.size - 1 }
+
+pub fn Account.in_house(self) -> Size { index_in_house(@kits, @returned) }
 
 pub fn Account.installed(self) -> read Kit { @kits[@in_house()] }
 

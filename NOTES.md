@@ -50,18 +50,17 @@ These are in a household's words.
   account; then 409 `already_reversed`, `same_account`, `receipt_reused` and `unlock_issued`.
 
 ### Readings and retirements
-- A reading that's older than the last one is refused, and the same one again changes nothing.
+- The same reading again changes nothing.
 - If a reading can't tell which codes were skipped, they're shown as `uncertain`. The number of days
   that it replaces is still exact.
 - Days that a fully paid kit skipped get no code, since typing that first would skip the unlock.
   They're counted as covered by the unlock.
-- A retirement is the office's word that the hardware is out of use for good.
 - Each caller may send 100 wrong check digits, in readings and retirements together, and gets one
   try back each minute. With none left, even a true reading gets 429 `too_many`, with a `retry-after`.
   Right digits use up nothing. Agents who share a name share the limit, so each should have their own.
 
 ### Repeated requests
-- A code's digits are shown only while it's waiting, so a reply with digits is never replayed.
+- A reply with a code's digits is never replayed, since the code may be settled by then.
 - Payments, reversals and readings ignore an `idempotency-key` header, since they're safe to repeat.
 - A swap or a retirement gets 409 `already_done` if the same caller repeats its `idempotency-key`
   within a day. From another caller, or after that, it's taken as a new request.

@@ -1,10 +1,39 @@
 # Solar Unlock Codes
 
-An HTTP service that turns payments into keypad codes for offline solar kits. It tracks every state
-that a kit could be in, works out from a reading of its display what was skipped, and replaces it.
-It returns the codes, and leaves texting them to its caller.
+Households buy solar kits in installments, and type a code into the kit to get the days of light that
+they've paid for. This HTTP service turns their payments into those codes. The kits are offline, so it
+can't see whether a text was lost or a code was typed out of order. When a field agent reads a kit's
+display, the service works out which days were skipped, and replaces them.
+
+The service has two kinds of caller. The *office* sells kits and reports payments, and *agents* send
+readings and may look up any account or payment. The service returns the codes, and leaves texting
+them to its caller.
+
+## A kit and its codes
+
+Each kit has its own secret, and its codes are numbered from 1. A code looks like
+`0002 0003 3799 5934`, which is code number 2, for 3 days, followed by an eight-digit signature. A code
+for 9999 days is the *unlock*, which turns the kit on for good.
+
+A kit accepts a code only if its number is one to five above that of the last code that it accepted.
+So if a household types code 2 without having typed code 1, the kit *skips* code 1 and will never take
+it. If it misses five codes in a row, the kit refuses the next until one of those is typed.
+
+The kit's display shows the number of its last code, the total of the days that it has accepted, and
+eight *check digits*. Those three make a *reading*.
+
+A code is *waiting* while the kit may still accept it. It's *settled* once a reading shows that the kit
+has reached or passed it, or the kit is retired. A reply has a code's digits only while it's waiting.
+The days on a settled code are *used* if the kit accepted them, and *replaced* if it didn't, so
+`issued = used + waiting + replaced`.
+
+A code's signature is that of the text `code NNNN DDDD`, with its number and its days. The check digits
+are the signature of `display NNNN DDDD`, with the last number and the total. A signature is the first
+eight bytes of the HMAC-SHA-256 under the kit's secret, big-endian, modulo 10^8.
 
 ## Running it
+
+Build the service and start it, with a token for one clerk in the office and one for an agent:
 
     stet build
     OFFICE_TOKENS=olive:[REDACTED] AGENT_TOKENS=amos:[REDACTED] tmp/main
@@ -14,14 +43,41 @@ your own. If a token or a name is in both, the service exits with an error befor
 It listens on `HOST`:`PORT` (127.0.0.1:8080), and saves in `DATA` (data/), which holds the kits'
 secrets.
 
-    office() { curl -H 'authorization: Bearer [REDACTED]' "127.0.0.1:8080$1" --json "$2"; }
-    office /kits '{"serial":"SK-1","secret":"000102030405060708090a0b0c0d0e0f"}'
-    office /accounts '{"id":"A1","kit":"SK-1","daily_price":50,"days":365}'
-    office /payments '{"receipt":"R1","account":"A1","amount":350}'
-    office /payments '{"receipt":"R2","account":"A1","amount":150}'
-    office /kits/SK-1/readings '{"last_code":2,"total_days":3,"check":"16635291"}'
+### From a sale to a reading
 
-That reading shows that the first code was skipped, so its reply has a new code for seven days.
+In another shell, define a command for each caller. The replies below are cut down to the fields that
+matter.
+
+    office() { curl -H 'authorization: Bearer [REDACTED]' "127.0.0.1:8080$1" --json "$2"; }
+    agent() { curl -H 'authorization: Bearer [REDACTED]' "127.0.0.1:8080$1" --json "$2"; }
+
+The office registers a kit with its factory secret, and sells it for 365 days at 50 shillings a day.
+
+    office /kits '{"serial":"SK-1","secret":"000102030405060708090a0b0c0d0e0f"}'
+    # {"serial":"SK-1"}
+    office /accounts '{"id":"A1","kit":"SK-1","daily_price":50,"days":365}'
+    # {"id":"A1","shillings":{"price":18250,"paid":0,"owed":18250},"installed":"SK-1"}
+
+The household pays twice. Each reply has a code, whose `digits` the office texts to the household.
+
+    office /payments '{"receipt":"R1","account":"A1","amount":350}'
+    # {"code":{"number":1,"days":7,"status":"waiting","digits":"0001 0007 8055 2572"}}
+    office /payments '{"receipt":"R2","account":"A1","amount":150}'
+    # {"code":{"number":2,"days":3,"status":"waiting","digits":"0002 0003 3799 5934"}}
+
+The first text is lost, so the household types only the second. An agent visits, and sends what the
+display shows.
+
+    agent /kits/SK-1/readings '{"last_code":2,"total_days":3,"check":"16635291"}'
+    # {"settled":[{"number":1,"status":"skipped"},{"number":2,"status":"accepted"}],
+    #  "days_replaced":7,
+    #  "to_type":[{"number":3,"days":7,"reason":"replacement","digits":"0003 0007 0342 7607"}],
+    #  "account":{"days_bought":10,"days":{"issued":17,"used":3,"waiting":7,"replaced":7}}}
+
+The kit skipped code 1, so code 3 replaces its seven days. The agent types the codes in `to_type`, in
+order, and the household then has all ten days that it paid for.
+
+### Routes
 
 | Route | Who | What it does |
 |-|-|-|
@@ -37,14 +93,27 @@ That reading shows that the first code was skipped, so its reply has a new code 
 | `GET /kits/:serial/codes` | agents too | Lists codes, to send lost ones again |
 | `GET /kits/:serial/states` | agents too | Lists all that the display could show |
 
-Both lists take `from` (a code's number) and `limit`, and return the `next` page's `from`.
+Both lists take `from` (a code's number) and `limit` (1 to 200), and return the `next` page's `from`.
+A refusal has a code in `error` and a sentence in `message`. src/refusal.stet lists the service's own.
 
-A day is *used* once a kit is known to have accepted it, *waiting* while it may still be accepted,
-and *replaced* once it can't be. So `issued = used + waiting + replaced`, and
-`days_bought + days_advanced = used + waiting + days_covered_by_unlock`. The last is 0 until the kit
-is paid off.
+## When a reading is refused
+
+A refused reading changes no account.
+
+| Refusal | What it means | What the agent should do |
+|-|-|-|
+| 422 `misread` | The check digits don't match the two numbers, for this kit. | Check the serial, read the display again and send that. If a careful copy still fails, tell the office, which may have registered the wrong secret. |
+| 409 `stale_reading` | A later reading of this kit is already recorded. | Drop this one. To get the codes to type, send a fresh reading or list the kit's codes. |
+| 409 `impossible_reading` | The check digits are right, but the codes on record can't lead to that display. | Tell the office, since reading it again won't help. The service may have lost data (see Known limits). |
+| 409 `kit_retired` | The office has recorded this kit as out of use for good. | Type nothing into it, and tell the office if a household still has it. |
+| 429 `too_many` | This caller has sent too many wrong check digits. | Wait for the seconds in the `retry-after` header, and send it again. |
+| 404 | No kit with that serial has been sold or swapped in. | Check the serial. |
+| 400 | A field is missing or malformed. | Correct the field that the reply names. |
 
 ## The unlock
+
+The payment that reaches the price gets the unlock. Days that then need no code of their own are
+counted in `days_covered_by_unlock`, which is 0 until the kit is paid off.
 
 A kit refuses its unlock if it's over five codes behind. So wherever an account is shown,
 `before_unlock` has the codes numbered 5, 10, 15 and so on below its `unlock` that are still waiting on
@@ -53,23 +122,32 @@ the kit in the house, lowest first. It's empty if there are none, or there's no 
 If the unlock is refused, text the household those codes, to type in order and then the unlock again.
 The kit refuses any that it has already passed, which does no harm.
 
-## Swaps
+## Swaps and retirements
 
-A swap takes a kit that nobody has had, or one that the same account had earlier and hasn't retired.
+A *swap* changes the kit in the house, as when one breaks. It takes a kit that nobody has had, or
+*puts back* one that the same account had earlier and hasn't retired.
+
 A kit that's put back keeps its codes and their digits, and its next code takes its next number. The
 kit that comes out keeps its waiting days until it's retired or put back. An account's `kits` lists
 each kit once, in the order that they were first installed, and `installed` names the one in the house.
 
-If the account is paid off, a kit that's put back gets the unlock as its next code, unless it already
+If the account is paid off, the kit that goes in gets the unlock as its next code, unless it already
 has one. The reply's `unlock` has no digits if a reading has shown that the kit accepted it.
+
+A *retirement* is the office's word that a swapped-out kit is out of use for good. The days that it
+never got are then replaced on the kit in the house. They're worked out from its final reading, or if
+its display is dead, the office says how many there are.
 
 ## Reversals
 
-An offline kit can't be told to refuse a code, so a reversal leaves every code as it was. The days
-that it takes off `days_bought` are added to `days_advanced`. A later payment repays those first
-(`days_repaid`), and days that a reading or a retirement would replace cancel them first
-(`days_cancelled`). The code has only the rest, and there's none if no days are left. The payment that
-reaches the price still gets the unlock.
+A *reversal* takes a payment back, or *moves* it to another account, as when a stranger has paid the
+wrong one. An offline kit can't be told to refuse a code, so a reversal leaves every code as it was.
+The days that it takes off `days_bought` are *advanced*, which means that the household has them but
+hasn't paid for them. So `days_bought + days_advanced = used + waiting + days_covered_by_unlock`.
+
+A later payment repays advanced days first (`days_repaid`), and days that a reading or a retirement
+would replace cancel them first (`days_cancelled`). The code has only the rest, and there's none if no
+days are left. The payment that reaches the price still gets the unlock.
 
 If a payment repaid any days, text the household its `resend` codes, in order, before its own. They're
 the codes of reversed payments that are still waiting on the kit in the house, and may have gone to a
@@ -83,14 +161,6 @@ adds the new payment's reply as `moved`. That's an ordinary payment, which can b
 reversed in turn. But it was never reported, so `POST /payments` with its receipt gets 409
 `receipt_reused`, whatever the account and amount, and even once it's reversed. So give a move a new
 receipt that mobile money can't issue, such as `R1-M` if its own never have a hyphen.
-
-## The kit
-
-A code is `NNNN DDDD SSSS SSSS`: its number, its days (9999 unlocks), and the signature of
-`code NNNN DDDD`. A kit accepts it if the number is one to five above its last. Its display shows
-that last number, the total of the days that it has accepted, and the signature of
-`display NNNN DDDD`. A signature is the first eight bytes of the HMAC-SHA-256 under the kit's secret,
-big-endian, modulo 10^8.
 
 ## Known limits
 

@@ -2,11 +2,26 @@
 import tasks
 import server/scenarios { anonymous }
 import /src/hardware { Hardware }
+import /src/main { with_server }
 import ./steps {
-  agent, buy, kit_that_skipped_a_week, pay, refusal, report, retire_dead, shown, with_accounts,
+  agent, buy, digits_in, kit_that_skipped_a_week, open, pay, refusal, register_with, report,
+  retire_dead, shown, with_accounts,
 }
 
 with scenarios
+
+test "the example in README.md gets the replies that it shows" {
+  with_server(() => {
+    expect register_with("SK-1", "000102030405060708090a0b0c0d0e0f").status() == 201
+    expect open("A1", "SK-1", days: 365).int_at("shillings.owed") == 18_250
+    expect pay("R1", 350).text_at("code.digits") == "0001 0007 8055 2572"
+    expect pay("R2", 150).text_at("code.digits") == "0002 0003 3799 5934"
+    settlement =
+      agent().post("/kits/SK-1/readings", `{"last_code":2,"total_days":3,"check":"16635291"}`)
+    expect digits_in(settlement, "to_type") == ["0003 0007 0342 7607"]
+    expect settlement.json_at("account.days") == `{"issued":17,"used":3,"waiting":7,"replaced":7}`
+  })
+}
 
 test "a reading finds the skipped code, and the household gets every day" {
   with_accounts(1, () => {

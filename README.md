@@ -164,48 +164,63 @@ receipt that mobile money can't issue, such as `R1-M` if its own never have a hy
 
 ## Known limits
 
-- An unlock is for good. So a reversal gets 409 `unlock_issued` if the account is paid in full and
-  would no longer be, even if it was a stranger's payment that paid it off.
+### Days that need a reading or a lookup after a reversal
+In each of these, a household has paid for days, but isn't sent a code that gives them.
 - A household whose kit has already passed a resent code needs a reading to get those days.
+- A payment that repays nothing has an empty `resend`, even behind five reversed codes. Suppose that
+  codes 1 to 5 are reversed, and a repayment resends them with the household's own code 6. If the
+  household types only 1 to 5, its next payment's code 7 skips code 6, and it needs a reading to get
+  those days.
+- Its `resend` is also empty if a stranger got one of the household's codes. At 50 a day, the
+  household pays 30, a stranger's 30 buys code 1, the household pays 30 more, and the stranger's
+  payment is reversed. That day is still paid for, so nothing is advanced or repaid, and the household
+  only gets the code from a reading or the kit's list of codes.
+- A reversed code's replacement isn't resent. If a stranger's code was skipped and replaced before their
+  payment was reversed, the household only gets the days that it repays from a reading or the kit's
+  list of codes.
+- If an advance is repaid while a kit is out, that reply doesn't resend the kit's reversed codes, and
+  nor does the swap that puts it back. Look the payment up again then, or list the kit's codes.
+
+### Days that a household can get without paying
 - A reversed code is listed whole before it's repaid, in `to_type` and in the `resend` of a payment that
   repays only part of it. So 50 shillings can get a household a 29-day code.
-- A reversed code's replacement isn't resent. If a stranger's code was skipped and replaced before their
-  payment was reversed, I only get the days that I repay from a reading or the kit's list of codes.
-- There's no record of who reversed what. The log has the clerk and the time but not the receipt, and no
-  reply names the clerk. Swaps and retirements are the same.
+- An earlier true reading passes as a retirement's final one, and then days that the kit accepted
+  since are given again. An estimate needn't match any set of the waiting codes.
+- At one wrong guess a minute, a year of guessing at check digits has about one chance in 200 of
+  passing an invented reading, which would get a household free days. That's for each caller, and their
+  100 guesses start afresh on a restart.
+
+### Mistakes that can't be undone or traced
+- An unlock is for good. So a reversal gets 409 `unlock_issued` if the account is paid in full and
+  would no longer be, even if it was a stranger's payment that paid it off.
 - A mistyped sale or secret can't be corrected, even before any payment. A kit with the wrong secret has
   to be registered again under a made-up serial, and swapped to.
-- A payment that repaid nothing has an empty `resend`, even if a stranger got one of the household's
-  codes. At 50 a day, I pay 30, a stranger's 30 buys code 1, I pay 30 more, and theirs is reversed.
-  I've still paid for that day, so nothing is advanced or repaid, and I only get the code from a
-  reading or the kit's list of codes.
-- A payment that repays nothing resends nothing, even behind five reversed codes. A household that
-  typed only part of its repayment's `resend` can skip the rest with a later code, and then needs a
-  reading to get those days.
-- The format above is this service's own. Real kits have to match it, or src/keypad.stet has to change.
-- A kit's code numbers go on past 9999, with five digits, which isn't that format.
+- A spare stays with its household for good, even if the swap was a mistake.
+- A retired kit can't be put back, since it could still accept codes whose days were replaced. So don't
+  retire a kit that's expected back from the workshop.
+- There's no record of who reversed what. The log has the clerk and the time but not the receipt, and no
+  reply names the clerk. Swaps and retirements are the same.
+
+### Kits that are swapped out
 - A stolen kit's days wait for good, since it's never handed back. Until a swapped-out kit is retired,
   agents still see its waiting codes, even its unlock.
 - Days count as used once a kit accepts them, so light that's left on a broken kit isn't carried over.
   Those days still count toward paying it off.
-- An earlier true reading passes as a retirement's final one, and then days that the kit accepted
-  since are given again. An estimate needn't match any set of the waiting codes.
-- A retired kit can't be put back, since it could still accept codes whose days were replaced. So don't
-  retire a kit that's expected back from the workshop.
-- A spare stays with its household for good, even if the swap was a mistake.
 - A swap that's sent again after a later one is carried out again, unless the same caller repeats its
   `idempotency-key` within a day.
-- If an advance is repaid while a kit is out, that reply doesn't resend the kit's reversed codes, and
-  nor does the swap that puts it back. Look the payment up again then, or list the kit's codes.
+
+### Lost data
 - After a restore from an older backup, code numbers are issued again. A kit that took the lost ones
   refuses the new ones, and its true display may be refused. Sending the lost payments and reversals
   again, in order and before any new ones, gives the same codes only if no replacement, cancelled day
   or swap was lost with them. Otherwise the kit has to be swapped.
 - Damaged or replaced data can lose payments in the same way. After a kill, the service starts on a
   journal that was cut short, and it doesn't notice if its folder is replaced while it runs.
-- At one wrong guess a minute, a year of guessing at check digits has about one chance in 200 of
-  passing an invented reading, which would get a household free days. That's for each caller, and their
-  100 guesses start afresh on a restart.
+
+### The format of codes
+- The format of codes and check digits is this service's own. Real kits have to match it, or
+  src/keypad.stet has to change.
+- A kit's code numbers go on past 9999, with five digits, which isn't that format.
 
 ## What's checked, and how
 

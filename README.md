@@ -222,114 +222,141 @@ In each of these, a household has paid for days, but isn't sent a code that give
   src/keypad.stet has to change.
 - A kit's code numbers go on past 9999, with five digits, which isn't that format.
 
-## What's checked, and how
+## What's proved, and what's only tested
 
-**Proved of an account:**
-- Its days add up to exactly what it paid for plus what's advanced, and it has none advanced once it's
-  paid off.
-- A payment repays advanced days first. Its code has the rest of the days that it bought, or is the
-  unlock if it reached the price.
-- Replaced days cancel advanced ones first. The rest get a code, unless the account is paid off.
-- A reversal changes no kit or code, and advances exactly the days that are no longer bought. An
-  account that's paid in full stays so.
-- The states worked out from the waiting codes are exactly those that some order of typing leads to.
-  Until a kit is retired, a reading with the right check digits is accepted exactly if it's one of them.
-- A reading leaves the kit settled as its display shows, and only days on settled codes are replaced.
-- A swapped-out kit can be retired on such a reading, or on any estimate up to its waiting days. The
-  estimate is then the number of days replaced.
-- Neither a reading nor a retirement changes another kit, except to give the one in the house its
-  replacement code.
-- Putting a kit back changes no code. It only adds one, the unlock, if the account is paid in full and
-  that kit has none.
-- Once an account is paid in full, the last code of the kit in the house is an unlock, through any
-  swaps. Until then, none of its kits has one.
+`stet prove --thorough` checks the proofs, which cover every input. `stet test --thorough --scripts`
+runs the tests, which try some. Each promise below says which it rests on, and what it takes on trust.
 
-**Proved of a household,** through any history of payments, reversals, typing, readings, swaps and
-retirements (src/household.stet). This assumes that readings are true, that a retirement gives the
-kit's real final state, and that nobody types a code into a retired kit.
-- A kit's true display is believed, however late it's reported, unless a later one already has been
-  or the kit is retired.
-- Its kits never get more days than it paid for plus what's advanced, nor an unlock before it has paid
-  in full.
-- Reversals can't pile up free days: its kits never get more than its highest total paid would buy.
-- Once it has paid in full, typing `before_unlock` in order and then the unlock unlocks the kit in the
-  house, whichever codes it had typed or lost.
-- Once its other kits are retired, one reading and typing the waiting codes in order gives it exactly
-  the days that it paid for plus any that are still advanced, or unlocks its kit if it has paid in
-  full.
+These points apply to all of them:
+- A proof about a reply leaves out the few lines that pass the request in, the JSON and the log. Any
+  number in a reply that isn't named below is only tested.
+- A proof about *any history* runs the service's own accounts beside a model kit, through any payments,
+  reversals, typing, readings, swaps and retirements (src/household.stet). The model is handed each
+  code's number and days, so the digits, the routes and the store are outside that proof. It assumes
+  that readings are true, that a retirement gives the kit's real final state, and that nobody types a
+  code into a retired kit.
+- The rules on saved data (`State.rules` in src/state.stet) are proved of every route, and are also
+  checked on each change.
+- The proofs don't rule out a panic, except in an account's own work on a reading or a retirement
+  (short of trillions of codes). Tests search for a request that gets a 500.
+- Which refusal a request gets, idempotency keys, races, crashes, data from earlier releases and the
+  largest plan are only tested.
+- It's taken on trust that real kits behave as described above, and that no saved change is lost. So
+  the proofs don't hold across a restore from an older backup.
 
-That proof runs the service's own accounts beside a model of the kit above. The model is handed each
-code's number and days, so the digits, the routes and the store are outside the proof.
-
-**Proved of every route,** and also checked on each change:
-- No secret changes, and a payment only changes by being reversed, once.
-- An account's total is the sum of its payments that aren't reversed.
-- A payment is only saved as moved along with a new one for its whole amount, on the account and under
-  the receipt that the move names.
-- No code is issued by a change that leaves days advanced.
-- An account keeps its plan, kits and codes.
-- A settled code stays settled, with the same fate. A kit's used and replaced days never go down, and
-  a retired kit never changes.
-- A payment is saved with the days that it repaid and the code that it bought, which no earlier
-  receipt has.
-
-It's also proved that no route lists a kit on two accounts, or twice on one, so a kit only ever belongs
-to one household. The proof assumes that of data from earlier releases. Each change also checks
-that no kit is on two accounts.
-
-**Proved of a route's work and its reply,** leaving out the few lines that pass the request in, the
-JSON and the log:
+### Every shilling counts once
+**Proved:**
+- An account's total is the sum of its payments that aren't reversed, and a payment only changes by
+  being reversed, once.
 - A repeated receipt changes nothing, even if it's reversed. It's answered as a repeat exactly if it
   has the same account and amount, and no move made it.
-- A payment's reply shows its saved amount, days repaid and code, and whether it's reversed. The code
-  has its digits exactly while it's waiting.
-- An account is shown with the `unlock` and `before_unlock` that the household's proof types. They
-  have their digits exactly while they're waiting.
-- A payment's `resend` has only codes that are waiting on the kit in the house, in order and with their
-  digits, and stops before its own. It's empty if the payment is reversed or repaid nothing. Otherwise,
-  up to there, it has every reversed code that's waiting, and every code after five of those in a row.
 - A reversal is accepted exactly if none of its 404s or 409s applies, and is saved as it was asked
   for. One that's refused or repeated changes nothing.
+- A payment is only saved as moved along with a new one for its whole amount, on the account and under
+  the receipt that the move names.
+
+**Only tested:** A sale is saved as it was asked for.
+
+### A household gets the days that it paid for, and no more
+**Proved:**
+- An account's days add up to exactly what it paid for plus what's advanced, and it has none advanced
+  once it's paid off.
+- A payment repays advanced days first, and its code has the rest of the days that it bought. No code
+  is issued by a change that leaves days advanced.
+- A reversal changes no kit or code, and advances exactly the days that are no longer bought.
+- In any history, a household's kits never get more days than it paid for plus what's advanced, nor
+  more than its highest total paid would buy. So reversals can't pile up free days.
+- After any history, once its other kits are retired, one reading and typing the waiting codes in order
+  gives it exactly the days that it paid for plus any that are still advanced. If it has paid in full,
+  that unlocks its kit.
+
+**Only tested:** The same holds of the digits that the routes send. Random households type those into
+model kits, have payments reversed and kits put back, and have to end up with just the days that they
+paid for once they've repaid their advance.
+
+### A code never changes, and its receipt names it
+**Proved:**
+- No secret changes, and an account keeps its plan, kits and codes.
+- A payment is saved with the days that it repaid and the code that it bought, which no earlier
+  receipt has.
+- A payment's reply shows its saved amount, days repaid and code, and whether it's reversed. The code
+  has its digits exactly while it's waiting.
+
+**Only tested:** The digits are worked out as a kit expects, and a kit's list of codes shows the saved
+ones.
+
+### A true reading is believed, and skipped days are replaced once
+**Proved:**
+- The states worked out from the waiting codes are exactly those that some order of typing leads to.
+  Until a kit is retired, a reading with the right check digits is accepted exactly if it's one of them.
+- In any history, a kit's true display is believed, however late it's reported, unless a later one
+  already has been or the kit is retired.
+- A reading leaves the kit settled as its display shows, and only days on settled codes are replaced.
+  They cancel advanced days first, and the rest get a code, unless the account is paid off.
+- A settled code stays settled, with the same fate, and a kit's used and replaced days never go down.
+- Neither a reading nor a retirement changes another kit, except to give the one in the house its
+  replacement code.
+
+**Only tested:** The service finds a kit by its serial, names the right codes as skipped, and lets a kit
+jump no more than five codes. A reply's `replacement` and `to_type`, and the list of states, pass on
+what's saved.
+
+### A repayment comes with the codes that it paid for
+**Proved:**
+- A payment's `resend` has only codes that are waiting on the kit in the house, in order and with their
+  digits, and stops before its own.
+- It's empty if the payment is reversed or repaid nothing. Otherwise, up to there, it has every reversed
+  code that's waiting, and every code after five of those in a row.
+
+**Only tested:** The service finds which codes are reversed, `resend` has no more codes than it needs,
+and typing it into a kit skips none that were held up.
+
+### A kit is unlocked once it's paid for, and no sooner
+**Proved:**
+- The payment that reaches the price gets the unlock. From then on, the last code of the kit in the
+  house is an unlock, through any swaps, and the account stays paid in full.
+- Until then, none of the account's kits has an unlock, and in any history none is unlocked.
+- After any history, typing `before_unlock` in order and then the unlock unlocks the kit in the house,
+  whichever codes it had typed or lost. An account is shown with just those codes, which have their
+  digits exactly while they're waiting.
+
+**Only tested:** `before_unlock` has no more codes than it needs.
+
+### A swap loses nothing, and a kit has only one household
+**Proved:**
 - An account can swap to any registered kit that nobody has had, or to one of its own that's neither
   in the house nor retired, and to no other. That kit is then saved and shown as installed.
 - A swap changes no payment or other account, nor its own account's plan, total paid or counts of days.
   One that's refused changes nothing.
-- A reading or a final reading is taken only if its check digits pass under that kit's secret.
+- Putting a kit back changes no code. It only adds one, the unlock, if the account is paid in full and
+  that kit has none.
+- A swapped-out kit can be retired on a reading that it could show, or on any estimate up to its waiting
+  days, which is then the number of days replaced. A retired kit never changes.
+- No route lists a kit on two accounts, or twice on one. The proof assumes that of data from earlier
+  releases, and each change also checks that no kit is on two accounts.
+
+**Taken on trust:** A retired kit is really out of use, and its last reading or estimate is right. Check
+digits show that a kit once had that display, and not that it still does.
+
+### Nobody can invent a code or a reading
+**Proved:**
 - A reply or a refusal depends on a secret only through the digits of waiting codes, and whether the
   check digits that were sent are right (src/privacy.stet). That covers every route but `POST /kits`,
   which tells the office if a secret is taken. It says nothing about timing.
-
-**Proved of who may call:**
-- Every route but the health check needs a caller who's signed in, and a reading is the only write
-  that isn't kept for the office.
+- A reading or a final reading is taken only if its check digits pass under that kit's secret.
 - No route checks a reading's digits without first charging a try to a rate limit. The try is given
   back only if they were right.
 
-The proofs don't rule out a panic, except in an account's own work on a reading or a retirement (short
-of trillions of codes).
+**Only checked on each change:** No two kits have the same secret.
 
-**Only checked on every change:** no two kits have the same secret.
+**Only tested:** Check digits are worked out and compared correctly, and each caller gets the stated
+number of wrong ones. No whole response or log line has a secret or the right check digits.
 
-**Only tested:**
-- How a code's digits and the check digits are worked out and compared, and that the service's window
-  is no wider than five codes.
-- Which codes are named as skipped.
-- In a reply: the `replacement` and `to_type`, the lists of codes and states, and any number that isn't
-  named above. So it's proved that the right codes are saved, but only tested that these fields pass
-  them on.
-- That `before_unlock` and `resend` have no more codes than they need, finding which codes are reversed,
-  and what a kit does when `resend` is typed into it.
-- Which tokens sign in, which count as the office's, that no token or name is in both settings, and how
-  many wrong check digits each caller gets.
-- Finding a kit by its serial, saving a sale as it was asked for, and which refusal a request gets.
-- Idempotency keys, races, crashes, data from earlier releases, and the largest plan.
+**Taken on trust:** HMAC-SHA-256 can't be forged.
 
-Tests also look for a secret or the right check digits in whole responses and the log, and search for
-a request that gets a 500. Random households type the routes' codes into model kits, have payments
-reversed and kits put back, and have to end up with just the days that they paid for once they've
-repaid their advance.
+### Only the office records money and hardware
+**Proved:** Every route but the health check needs a caller who's signed in, and a reading is the only
+write that isn't kept for the office.
 
-**Taken on trust:** that real kits behave as described above, that HMAC-SHA-256 can't be forged, that
-a retired kit is really out of use, and that its last reading or estimate is right. Check digits show
-that a kit once had that display, and not that it still does. The proofs also assume that no saved
-change is lost, so they don't hold across a restore from an older backup (see Known limits).
+**Only tested:** The right tokens sign in and count as the office's, and no token or name is in both
+settings.

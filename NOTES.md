@@ -38,9 +38,7 @@ These are in a household's words.
 
 ### Payments and reversals
 - Shillings that don't make up a whole day count toward the next, so a small payment may get no code.
-- The payment that reaches the price gets only the unlock, which covers its days that don't repay
-  advanced ones. Money beyond the price is recorded and shown as overpaid, and refunding it is left to
-  the office.
+- Money beyond the price is recorded and shown as overpaid, and refunding it is left to the office.
 - A receipt that's sent again with another account or amount is refused, even once it's reversed.
 - A payment's `days_repaid` never changes, but its `resend` is worked out each time that it's shown.
 - A reversal takes the whole amount, and is final. The same one again gets 200 and changes nothing.

@@ -112,8 +112,8 @@ A refused reading changes no account.
 
 ## The unlock
 
-The payment that reaches the price gets the unlock. Days that then need no code of their own are
-counted in `days_covered_by_unlock`, which is 0 until the kit is paid off.
+The payment that reaches the price gets only the unlock, which covers its days that don't repay
+advanced ones (see Reversals). They're counted in `days_covered_by_unlock`, which is 0 until then.
 
 A kit refuses its unlock if it's over five codes behind. So wherever an account is shown,
 `before_unlock` has the codes numbered 5, 10, 15 and so on below its `unlock` that are still waiting on
@@ -257,12 +257,12 @@ These points apply to all of them:
 
 **Only tested:** A sale is saved as it was asked for.
 
-### A household gets the days that it paid for, and no more
+### A household's days match what it paid for
 **Proved:**
 - An account's days add up to exactly what it paid for plus what's advanced, and it has none advanced
   once it's paid off.
-- A payment repays advanced days first, and its code has the rest of the days that it bought. No code
-  is issued by a change that leaves days advanced.
+- A payment repays advanced days first, and its code has the rest of the days that it bought, unless
+  it's the unlock. No code is issued by a change that leaves days advanced.
 - A reversal changes no kit or code, and advances exactly the days that are no longer bought.
 - In any history, a household's kits never get more days than it paid for plus what's advanced, nor
   more than its highest total paid would buy. So reversals can't pile up free days.
@@ -301,7 +301,7 @@ ones.
 jump no more than five codes. A reply's `replacement` and `to_type`, and the list of states, pass on
 what's saved.
 
-### A repayment comes with the codes that it paid for
+### A repayment resends the reversed codes that are waiting
 **Proved:**
 - A payment's `resend` has only codes that are waiting on the kit in the house, in order and with their
   digits, and stops before its own.
@@ -322,7 +322,7 @@ and typing it into a kit skips none that were held up.
 
 **Only tested:** `before_unlock` has no more codes than it needs.
 
-### A swap loses nothing, and a kit has only one household
+### A swap changes nothing that's paid or owed, and a kit has only one household
 **Proved:**
 - An account can swap to any registered kit that nobody has had, or to one of its own that's neither
   in the house nor retired, and to no other. That kit is then saved and shown as installed.
@@ -330,8 +330,9 @@ and typing it into a kit skips none that were held up.
   One that's refused changes nothing.
 - Putting a kit back changes no code. It only adds one, the unlock, if the account is paid in full and
   that kit has none.
-- A swapped-out kit can be retired on a reading that it could show, or on any estimate up to its waiting
-  days, which is then the number of days replaced. A retired kit never changes.
+- A swapped-out kit can be retired on a reading that it could show, with the right check digits, or on
+  any estimate up to its waiting days. The estimate is then the number of days replaced. A retired kit
+  never changes.
 - No route lists a kit on two accounts, or twice on one. The proof assumes that of data from earlier
   releases, and each change also checks that no kit is on two accounts.
 
